@@ -1,0 +1,121 @@
+// Points and polygons, with x to the right and y downward, as in SVG. A polygon is a list of its
+// corners. Whether things touch is decided exactly, while angles and distances use floats.
+import vectors { Vec2, vec2 }
+import ./lengths
+
+pub data Point { x: Int, y: Int }
+
+pub Point is Shown {
+  fn text(self) -> Text { "{lengths.show(@x)},{lengths.show(@y)}" }
+}
+
+pub type Vector = Vec2<F64>
+
+pub const origin = Point { x: 0, y: 0 }
+
+pub fn Point.plus(self, other: Point) -> Point { Point { x: @x + other.x, y: @y + other.y } }
+pub fn Point.minus(self, other: Point) -> Point { Point { x: @x - other.x, y: @y - other.y } }
+pub fn Point.times(self, factor: Int) -> Point { Point { x: @x * factor, y: @y * factor } }
+pub fn Point.dot(self, other: Point) -> i128 { i128(@x) * other.x + i128(@y) * other.y }
+
+// This is positive if `other` is clockwise from this one.
+pub fn Point.cross(self, other: Point) -> i128 { i128(@x) * other.y - i128(@y) * other.x }
+
+pub fn Point.vector(self) -> Vector { vec2(F64(@x), F64(@y)) }
+
+pub fn Point.nearest_to(vector: Vector) -> Point {
+  Point { x: whole(vector.x), y: whole(vector.y) }
+}
+
+pub fn whole(length: F64) -> Int {
+  length.round().to_int() else panic("lengths are bounded where they're read")
+}
+
+// Turns the point clockwise about the origin.
+pub fn Point.turned(self, degrees: F64) -> Point {
+  Point.nearest_to(rotated(@vector(), degrees.to_radians()))
+}
+
+pub fn rotated(vector: Vector, radians: F64) -> Vector {
+  (sin, cos) = (radians.sin(), radians.cos())
+  vec2(vector.x * cos - vector.y * sin, vector.x * sin + vector.y * cos)
+}
+
+// An upright rectangle, including its edges.
+pub data Bounds { low: Point, high: Point }
+
+pub fn Bounds.around(points: [Point]) -> Bounds {
+  require not points.is_empty()
+
+  var low = points[0], high = points[0]
+  for point in points {
+    low = Point { x: min(low.x, point.x), y: min(low.y, point.y) }
+    high = Point { x: max(high.x, point.x), y: max(high.y, point.y) }
+  }
+
+  Bounds { low, high }
+}
+
+pub fn Bounds.meets(self, other: Bounds) -> Bool {
+  @low.x <= other.high.x
+    and other.low.x <= @high.x
+    and @low.y <= other.high.y
+    and other.low.y <= @high.y
+}
+
+pub data Edge { from: Point, to: Point }
+
+pub fn Edge.direction(self) -> Point { @to.minus(@from) }
+
+fn Edge.bounds(self) -> Bounds { Bounds.around([@from, @to]) }
+
+// Whether `other` crosses or touches the endless line through this edge.
+fn Edge.line_meets(self, other: Edge) -> Bool {
+  from_side = @direction().cross(other.from.minus(@from)).sign()
+  to_side = @direction().cross(other.to.minus(@from)).sign()
+  from_side * to_side <= 0
+}
+
+pub fn Edge.meets(self, other: Edge) -> Bool {
+  @bounds().meets(other.bounds()) and @line_meets(other) and other.line_meets(self)
+}
+
+// Edge i runs from corner i to the next.
+pub fn edges(polygon: [Point]) -> List<Edge> {
+  List.filled_by(polygon.size, i => Edge { from: polygon[i], to: polygon[(i + 1) % polygon.size] })
+}
+
+pub fn shifted(polygon: [Point], shift: Point) -> List<Point> {
+  polygon.map(corner => corner.plus(shift))
+}
+
+// Twice the area, which is negative if the corners run counterclockwise.
+pub fn double_area(polygon: [Point]) -> i128 {
+  edges(polygon).sum(edge => edge.from.cross(edge.to))
+}
+
+pub fn clockwise(polygon: [Point]) -> List<Point> {
+  if double_area(polygon) < 0 { polygon.reversed() } else { copy polygon }
+}
+
+// Finds two edges that meet anywhere but at the corner that joins them.
+pub fn self_contact(polygon: [Point]) -> (Edge, Edge)? {
+  sides = edges(polygon)
+  for i, edge in sides {
+    next = sides[(i + 1) % sides.size]
+    (before, after) = (edge.direction(), next.direction())
+    if before.cross(after) == 0 and before.dot(after) <= 0 { return (edge, next) }
+  }
+
+  // Going from left to right, an edge can only meet those that start before it ends.
+  order = List.filled_by(sides.size, i => i).sorted_by(i => sides[i].bounds().low.x)
+  for position, i in order {
+    for j in order[position + 1..] {
+      if sides[j].bounds().low.x > sides[i].bounds().high.x { break }
+      are_joined = (i + 1) % sides.size == j or (j + 1) % sides.size == i
+      if not are_joined and sides[i].meets(sides[j]) { return (sides[i], sides[j]) }
+    }
+  }
+
+  none
+}

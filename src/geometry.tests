@@ -1,0 +1,25 @@
+fn polygon(corners: [(Int, Int)]) -> List<Point> { corners.map(((x, y)) => Point { x, y }) }
+
+test "quarter turns are exact, even a kilometer out" {
+  far = Point { x: lengths.max_length, y: 7 }
+  expect far.turned(90.0) == Point { x: -7, y: lengths.max_length }
+  expect far.turned(-180.0) == far.times(-1)
+}
+
+test "corners may be listed in either direction" {
+  triangle = polygon([(0, 0), (4, 0), (0, 3)])
+  expect double_area(triangle) == 12
+  expect clockwise(triangle) == triangle
+  expect clockwise(triangle.reversed()) == triangle
+}
+
+test "an outline may be concave, or have a corner on a straight side" {
+  expect self_contact(polygon([(0, 0), (2, 0), (2, 1), (1, 1), (1, 2), (0, 2)])) is none
+  expect self_contact(polygon([(0, 0), (1, 0), (2, 0), (3, 0), (0, 2)])) is none
+}
+
+test "an outline may not cross, touch or retrace itself" {
+  expect self_contact(polygon([(0, 0), (2, 2), (2, 0), (0, 2)])) is not none
+  expect self_contact(polygon([(0, 0), (4, 0), (4, 4), (2, 0), (0, 4)])) is not none
+  expect self_contact(polygon([(0, 0), (1, 1), (2, 2)])) is not none
+}
