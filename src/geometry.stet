@@ -66,6 +66,7 @@ pub fn Bounds.meets(self, other: Bounds) -> Bool {
 pub data Edge { from: Point, to: Point }
 
 pub fn Edge.direction(self) -> Point { @to.minus(@from) }
+pub fn Edge.length(self) -> F64 { @direction().vector().length() }
 
 fn Edge.bounds(self) -> Bounds { Bounds.around([@from, @to]) }
 

@@ -110,7 +110,7 @@ fn Draft.add_tile(edit self, line: Int, name: Str, place: Point, turn: F64, colo
 fn parse_outline(words: [Str]) -> List<Point> {
   corners = words.map(word => parse_point(word))
   for edge in geometry.edges(corners) {
-    if edge.direction().vector().length() <= F64(lengths.tolerance) {
+    if edge.length() <= F64(lengths.tolerance) {
       fail BadLine { message: "the corner {edge.to} is given twice" }
     }
   }
