@@ -1,0 +1,118 @@
+// The repeating cell, and how the floor folds into it.
+import ./coverage { Piece, Side, Spot, Zone }
+import ./geometry { Bounds, Point }
+import ./lengths
+import ./slicing
+
+// For the coverage search, the cell is stretched into a square grid. With this many rows, they're
+// about a nanometer apart in the largest cell.
+const rows = 1 << 40
+const columns: i128 = slicing.columns_per_unit * rows
+const grid = Zone { top: 0, bottom: rows, left: 0, right: columns }
+
+// Many pairs of vectors make the same copies. This is the shortest such pair, so that a tile
+// crosses few cells however slanted the designer's pair is.
+pub type Cell { pub readonly short: Point, pub readonly long: Point }
+
+// Returns none if the vectors are parallel, to within the tolerance.
+pub fn Cell.spanned_by(first: Point, second: Point) -> Cell? {
+  claim if result is some(cell) { cell.short.cross(cell.long) == first.cross(second).abs() }
+
+  if first.cross(second) == 0 { return none }
+
+  // This is Gauss's reduction, which is Euclid's algorithm for vectors.
+  var short = first, long = second
+  loop {
+    invariant short.cross(long).abs() == first.cross(second).abs()
+
+    steps = long.dot(short).div_round(short.dot(short), :half_down) else panic("neither is zero")
+    long = long.minus(short.times(Int(steps)))
+    if long.dot(long) >= short.dot(short) { break }
+    swap(edit short, edit long)
+  }
+
+  if short.vector().length() <= F64(lengths.tolerance) { return none }
+
+  // An outline that runs clockwise on the floor has to do so on the grid too.
+  Cell { short, long: if short.cross(long) > 0 { long } else { long.times(-1) } }
+}
+
+pub fn Cell.area(self) -> i128 { @short.cross(@long) }
+
+// The shift that leads to a cell, given how many short (x) and long (y) vectors away it is.
+fn Cell.shift_to(self, index: Point) -> Point { @short.times(index.x).plus(@long.times(index.y)) }
+
+// Measures a point along the two vectors, in steps of which `steps` make a vector.
+fn Cell.measure(self, point: Point, steps: Int) -> Point {
+  x = point.cross(@long).mul_div(steps, @area(), :floor) else panic("a cell has an area")
+  y = @short.cross(point).mul_div(steps, @area(), :floor) else panic("a cell has an area")
+  Point { x: Int(x), y: Int(y) }
+}
+
+fn Cell.index_of(self, point: Point) -> Point { @measure(point, 1) }
+
+fn Cell.indexes_under(self, polygon: [Point]) -> Bounds {
+  Bounds.around(polygon.map(corner => @index_of(corner)))
+}
+
+// How many times a polygon crosses from one cell into the next, along either vector.
+pub fn Cell.span_of(self, polygon: [Point]) -> Int {
+  indexes = @indexes_under(polygon)
+  max(indexes.high.x - indexes.low.x, indexes.high.y - indexes.low.y)
+}
+
+// Visits every shift whose copy of the polygon reaches into the region, and some that come close.
+pub fn Cell.each_shift_onto<E>(self, region: [Point], polygon: [Point], visit: fn(Point) fails E) {
+  (target, source) = (@indexes_under(region), @indexes_under(polygon))
+  (first, last) = (target.low.minus(source.high), target.high.minus(source.low))
+  for y in first.y..=last.y {
+    for x in first.x..=last.x { visit(@shift_to(Point { x, y })) }
+  }
+}
+
+// Finds a flaw in the floor that's made of all copies of the outlines.
+pub fn Cell.find(self, flaw: coverage.Flaw, outlines: [List<Point>]) -> Point? {
+  spot = try coverage.find(flaw, outlines.flat_map(outline => @fold(outline)), grid)
+  across = @short.vector().scale(F64(spot.x) / F64(columns))
+  down = @long.vector().scale(F64(spot.y) / F64(rows))
+  Point.nearest_to(across + down)
+}
+
+// The pieces that all the copies of an outline put on the grid.
+fn Cell.fold(self, outline: [Point]) -> List<Piece> {
+  home = @shift_to(@index_of(outline[0]))
+  slicing.slice(outline.map(corner => @measure(corner.minus(home), rows)))
+    .flat_map(fold_rows)
+    .flat_map(fold_columns)
+}
+
+fn fold_rows(piece: Piece) -> List<Piece> {
+  var parts = List<Piece>()
+  for index in piece.top.floor_div(rows)..piece.bottom.ceil_div(rows) {
+    up = index * rows
+    parts.push(Piece {
+      top: max(piece.top - up, 0),
+      bottom: min(piece.bottom - up, rows),
+      left: Side { ..piece.left, y: piece.left.y - up },
+      right: Side { ..piece.right, y: piece.right.y - up },
+    })
+  }
+
+  parts
+}
+
+fn fold_columns(piece: Piece) -> List<Piece> {
+  leftmost = min(piece.left.at(piece.top), piece.left.at(piece.bottom - 1))
+  rightmost = max(piece.right.at(piece.top), piece.right.at(piece.bottom - 1))
+  var copies = List<Piece>()
+  for index in Int(leftmost.floor_div(columns))..=Int(rightmost.floor_div(columns)) {
+    back = columns * index
+    copies.push(Piece {
+      ..piece,
+      left: Side { ..piece.left, x: piece.left.x - back },
+      right: Side { ..piece.right, x: piece.right.x - back },
+    })
+  }
+
+  copies
+}
