@@ -120,3 +120,49 @@ pub fn self_contact(polygon: [Point]) -> (Edge, Edge)? {
 
   none
 }
+
+pub fn Edge.nearest_point(self, spot: Vector) -> Vector {
+  along = @direction().vector()
+  progress = (spot - @from.vector()).dot(along)
+  if progress <= 0.0 { return @from.vector() }
+  if progress >= along.length_squared() { return @to.vector() }
+  @from.vector() + along.scale(progress / along.length_squared())
+}
+
+pub fn Edge.distance_to(self, spot: Vector) -> F64 { (@nearest_point(spot) - spot).length() }
+
+// How many times `heading` a ray from `start` travels before it hits the edge, if it does.
+pub fn Edge.hit_by(self, start: Vector, heading: Vector) -> F64? {
+  (from, to) = (@from.vector() - start, @to.vector() - start)
+  (from_side, to_side) = (heading.cross(from), heading.cross(to))
+  if (from_side > 0.0) == (to_side > 0.0) { return none }
+  travel = from.cross(to - from) / (to_side - from_side)
+  if travel >= 0.0 { travel } else { none }
+}
+
+// The distance from a spot to the polygon's outline, which is negative from inside.
+pub fn signed_distance(polygon: [Point], spot: Vector) -> F64 {
+  var distance = F64.infinity(), is_inside = false
+  for edge in edges(polygon) {
+    distance = min(distance, edge.distance_to(spot))
+    if edge.hit_by(spot, vec2(1.0, 0.0)) is not none { is_inside = not is_inside }
+  }
+
+  if is_inside { -distance } else { distance }
+}
+
+// The distance between two polygons, or none if they touch or overlap.
+pub fn separation(first: [Point], second: [Point]) -> F64? {
+  var distance = F64.infinity()
+  for corner in first {
+    distance = min(distance, signed_distance(second, corner.vector()))
+  }
+
+  for corner in second {
+    distance = min(distance, signed_distance(first, corner.vector()))
+  }
+
+  others = edges(second)
+  do_cross = edges(first).any(edge => others.any(other => edge.meets(other)))
+  if do_cross or distance <= 0.0 { none } else { distance }
+}

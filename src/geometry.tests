@@ -23,3 +23,12 @@ test "an outline may not cross, touch or retrace itself" {
   expect self_contact(polygon([(0, 0), (4, 0), (4, 4), (2, 0), (0, 4)])) is not none
   expect self_contact(polygon([(0, 0), (1, 1), (2, 2)])) is not none
 }
+
+test "distances are to the nearest edge or corner" {
+  bar = polygon([(0, 0), (10, 0), (10, 4), (0, 4)])
+  expect signed_distance(bar, vec2(5.0, 1.0)) == -1.0
+  expect signed_distance(bar, vec2(-2.0, 0.0)) == 2.0
+  expect separation(bar, shifted(bar, Point { x: 13, y: 8 })) == 5.0
+  expect separation(bar, polygon([(1, 1), (2, 1), (1, 2)])) is none
+  expect separation(bar, polygon([(4, -9), (6, -9), (6, 9), (4, 9)])) is none
+}
