@@ -1,0 +1,157 @@
+// Turns a flawed spot into a message that names the tiles at fault. Nothing here decides whether a
+// pattern passes.
+import math { tau }
+import vectors { vec2 }
+import ./cell { Cell }
+import ./geometry { Edge, Point, Vector }
+import ./joints
+import ./lengths
+import ./pattern { Pattern, Problem, Tile }
+
+// The tiles around a hole are found by looking out from it in this many directions.
+const ray_count = 64
+
+// A tile of the motif, by its index, and the shift that makes this copy of it.
+type Placed { tile: Size, shift: Point }
+
+type Wall { owner: Placed, edge: Edge }
+
+pub fn overlap(pattern: Pattern, cell: Cell, spot: Point) -> Problem {
+  [first, second, ..] = nearest_first(pattern, cell, spot) else panic("two tiles reach the spot")
+  joint = lengths.show(pattern.joint)
+  fault = match geometry.separation(first.corners(pattern), second.corners(pattern)) {
+    some(apart) => "are only {millimeters(apart)} apart, but the joint is {joint} mm"
+    none if pattern.joint == 0 => "cover the same floor"
+    none => "touch or overlap, which leaves no room for the {joint} mm joint"
+  }
+
+  accuse(pattern, [first, second], spot, "overlap", names => "{names} {fault}")
+}
+
+pub fn gap(pattern: Pattern, cell: Cell, spot: Point) -> Problem {
+  nearby = nearest_first(pattern, cell, spot)
+  walls = walls_of(nearby, placed => joints.center_line(placed.corners(pattern), pattern.joint))
+  middle = centered(walls, spot)
+  closest = walls.min_by(wall => wall.edge.distance_to(middle)) else panic("a pattern has a tile")
+  size = match chord(walls, middle, closest.edge.nearest_point(middle) - middle) {
+    some((from, to)) => "about {millimeters((to - from).length())} of "
+    none => ""
+  }
+
+  around = [closest.owner] + seen_from(walls, middle)
+  accuse(pattern, around, Point.nearest_to(middle), "gap", names => {
+    "the {lengths.show(pattern.joint)} mm joint leaves {size}bare floor beside {names}"
+  })
+}
+
+pub fn pool(pattern: Pattern, cell: Cell, spot: Point) -> Problem {
+  nearby = nearest_first(pattern, cell, spot)
+
+  // Growing the tiles until the joints close leaves only the pool open.
+  closing = pattern.joint + 2 * lengths.tolerance
+  walls = walls_of(nearby, placed => joints.clearance(placed.corners(pattern), closing))
+  middle = centered(walls, spot)
+  widest = millimeters(joints.widest_pool * F64(pattern.joint))
+  accuse(
+    pattern,
+    [nearby[0]] + seen_from(walls, middle),
+    Point.nearest_to(middle),
+    "hole",
+    names => {
+      "joints may meet in a pool about {widest} across, but a wider one lies between {names}"
+    },
+  )
+}
+
+fn millimeters(length: F64) -> Text { "{lengths.show(geometry.whole(length))} mm" }
+
+fn Placed.corners(self, pattern: Pattern) -> List<Point> {
+  geometry.shifted(pattern.tiles[@tile].corners, @shift)
+}
+
+// All the tiles in the cells around a spot.
+fn nearest_first(pattern: Pattern, cell: Cell, spot: Point) -> List<Placed> {
+  diagonal = cell.short.plus(cell.long)
+  var nearby = List<(F64, Placed)>()
+  for index, tile in pattern.tiles {
+    cell.each_shift_onto([spot.minus(diagonal), spot.plus(diagonal)], tile.corners, shift => {
+      distance = geometry.signed_distance(tile.corners, spot.minus(shift).vector())
+      nearby.push((distance, Placed { tile: index, shift }))
+    })
+  }
+
+  nearby.sorted_by(entry => entry.0).map(entry => entry.1)
+}
+
+fn walls_of(tiles: [Placed], outline: fn(Placed) -> List<Point>) -> List<Wall> {
+  tiles.flat_map(owner => geometry.edges(outline(owner)).map(edge => Wall { owner, edge }))
+}
+
+fn first_hit(walls: [Wall], start: Vector, heading: Vector) -> (Vector, Placed)? {
+  var least = F64.infinity(), owner: Placed? = none
+  for wall in walls {
+    if wall.edge.hit_by(start, heading) is some(travel) and travel < least {
+      least = travel
+      owner = wall.owner
+    }
+  }
+
+  (start + heading.scale(least), try owner)
+}
+
+// The ends of the open stretch through a spot, unless it's endless.
+fn chord(walls: [Wall], spot: Vector, heading: Vector) -> (Vector, Vector)? {
+  (from, _) = try first_hit(walls, spot, heading.scale(-1.0))
+  (to, _) = try first_hit(walls, spot, heading)
+  (from, to)
+}
+
+// The search may have stopped in a corner of a hole, where it looks smaller than it is.
+fn centered(walls: [Wall], spot: Point) -> Vector {
+  var middle = spot.vector()
+  for heading in [vec2(1.0, 0.0), vec2(0.0, 1.0), vec2(1.0, 0.0)] {
+    if chord(walls, middle, heading) is some((from, to)) { middle = from.mix(to, 0.5) }
+  }
+
+  middle
+}
+
+fn seen_from(walls: [Wall], spot: Vector) -> List<Placed> {
+  // The half step keeps a ray from slipping along the seam between two tiles.
+  List
+    .filled_by(ray_count, ray => tau * (F64(ray) + 0.5) / F64(ray_count))
+    .filter_map(angle => first_hit(walls, spot, vec2(angle.cos(), angle.sin())))
+    .map(hit => hit.1)
+}
+
+// A flaw recurs in every cell. This reports the one where most of its tiles are as the file puts
+// them, and not copies.
+fn accuse(
+  pattern: Pattern,
+  tiles: [Placed],
+  spot: Point,
+  flaw: Str,
+  explain: fn(Str) -> Text,
+) -> Problem {
+  accused = Set.of(tiles).keys().sorted_by(placed => (placed.tile, placed.shift.y, placed.shift.x))
+  home = accused.min_by(placed => -accused.count(other => other.shift == placed.shift))
+    else panic("a flaw has a tile beside it")
+
+  names = accused.map(placed => name(pattern.tiles[placed.tile], placed.shift.minus(home.shift)))
+  var message = "{flaw} near {spot.minus(home.shift)}: {explain(listed(names))}"
+  if accused.any(placed => placed.shift != home.shift) {
+    message += "; the repeat is on line {pattern.repeat.line}"
+  }
+
+  Problem { line: pattern.tiles[home.tile].line, message }
+}
+
+fn name(tile: Tile, shift: Point) -> Text {
+  which = if shift == geometry.origin { "" } else { ", shifted by {shift}" }
+  "{tile.shape} (line {tile.line}{which})"
+}
+
+fn listed(names: [Text]) -> Text {
+  last = names.size - 1
+  if last == 0 { names[0] } else { "{names[..last].join(", ")} and {names[last]}" }
+}

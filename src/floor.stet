@@ -1,0 +1,78 @@
+// Decides whether a pattern's tiles and joints cover the floor exactly once.
+import ./blame
+import ./cell { Cell }
+import ./geometry
+import ./joints
+import ./lengths
+import ./pattern { Pattern, Problem, Rejection, Tile }
+
+// How many cells one tile may reach across. The grid's integers need some bound.
+const max_span = 1000
+
+// A pattern that has passed. Only `check` can make one.
+pub type Floor { pub readonly pattern: Pattern, pub readonly cell: Cell }
+
+// Overlaps and gaps are looked for separately, and one of each is reported.
+pub fn check(take pattern: Pattern) -> Floor {
+  cell = cell_of(pattern)
+  reject_if_any(pattern.tiles.filter_map(tile => size_problem(tile, cell, pattern.repeat.line)))
+
+  overlap = find_overlap(pattern, cell)
+  hole = find_gap(pattern, cell) else find_pool(pattern, cell)
+  reject_if_any([overlap, hole].filter_map(problem => problem))
+
+  Floor { pattern, cell }
+}
+
+fn reject_if_any(take problems: List<Problem>) {
+  if not problems.is_empty() { fail Rejection { problems } }
+}
+
+fn cell_of(pattern: Pattern) -> Cell {
+  line = pattern.repeat.line
+  cell = Cell.spanned_by(pattern.repeat.first, pattern.repeat.second) else {
+    message = "the repeat vectors span no cell, since they're parallel or one has no length"
+    fail Rejection { problems: [Problem { line, message }] }
+  }
+
+  if cell.short.vector().length() < F64(pattern.joint - lengths.tolerance) {
+    joint = lengths.show(pattern.joint)
+    message =
+      "the repeat shifts each tile by only {cell.short}, which is less than the {joint} mm joint"
+    fail Rejection { problems: [Problem { line, message }] }
+  }
+
+  cell
+}
+
+// These are refused before the search, which would have to fold a vast number of copies.
+fn size_problem(tile: Tile, cell: Cell, repeat_line: Int) -> Problem? {
+  area = F64(geometry.double_area(tile.corners)) / 2.0
+  slack = F64(lengths.tolerance) * geometry.edges(tile.corners).sum(edge => edge.length())
+  fault = if area - slack > F64(cell.area()) {
+    "is larger than the repeating cell, so it overlaps its own copies"
+  } else if cell.span_of(tile.corners) > max_span {
+    "reaches across more than {max_span} cells, which is too many to check"
+  } else {
+    return none
+  }
+
+  Problem { line: tile.line, message: "{tile.shape} {fault}; the repeat is on line {repeat_line}" }
+}
+
+fn find_overlap(pattern: Pattern, cell: Cell) -> Problem? {
+  outlines = pattern.tiles.map(tile => joints.clearance(tile.corners, pattern.joint))
+  blame.overlap(pattern, cell, try cell.find(:overlap, outlines))
+}
+
+fn find_gap(pattern: Pattern, cell: Cell) -> Problem? {
+  outlines = pattern.tiles.map(tile => joints.grouted(tile.corners, pattern.joint))
+  blame.gap(pattern, cell, try cell.find(:gap, outlines))
+}
+
+// The long miters of sharp points could otherwise fill a hole of any size.
+fn find_pool(pattern: Pattern, cell: Cell) -> Problem? {
+  if not pattern.tiles.any(tile => joints.has_sharp_corner(tile.corners)) { return none }
+  outlines = pattern.tiles.map(tile => joints.surroundings(tile.corners, pattern.joint))
+  blame.pool(pattern, cell, try cell.find(:gap, outlines))
+}

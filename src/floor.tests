@@ -1,0 +1,147 @@
+import ./pattern { parse }
+
+// The lines of a pattern are separated by semicolons here.
+fn complaints(source: Str) -> List<Text> {
+  _ = check(parse(source.replace(";", "\n"))) catch e {
+    return e.problems.map(problem => "{problem.line}: {problem.message}")
+  }
+
+  []
+}
+
+// The first word of each complaint.
+fn flaws(source: Str) -> Text {
+  complaints(source).map(text => Text(text.words().list()[1])).join(" ")
+}
+
+// A 100 mm square on line 4.
+fn grid(joint: Str, repeat: Str) -> Text {
+  "joint {joint}; repeat {repeat}; shape square 0,0 100,0 100,100 0,100; tile square at 0,0 color red"
+}
+
+test "a grid passes, however its repeat is written" {
+  repeat = each("103,0 0,103", "0,-103 -103,0", "103,0 51.5,103", "103,103 927000,927103")
+  expect flaws(grid("3", repeat)) == ""
+}
+
+test "the tolerance is 0.01 mm each way" {
+  (joint, pitch) = each(("3", 103.0), ("0", 100.0))
+  (error, expected) = each((0.01, ""), (-0.01, ""), (0.011, "gap"), (-0.011, "overlap"))
+  expect flaws(grid(joint, "{pitch + error},0 0,{pitch}")) == expected
+  expect flaws(grid(joint, "{pitch},0 0,{pitch + error}")) == expected
+}
+
+test "a joint that's too wide isn't grout" {
+  expect complaints(grid("3", "104,0 0,103")) == [
+    "4: gap near 102,51.5: the 3 mm joint leaves about 1 mm of bare floor beside square (line 4) "
+      + "and square (line 4, shifted by 104,0); the repeat is on line 2",
+  ]
+}
+
+test "a joint that's too narrow is an overlap" {
+  (repeat, fault) = each(
+    ("103,0 0,102", "0,102) are only 2 mm apart, but the joint is 3 mm"),
+    ("103,0 0,100", "0,100) touch or overlap, which leaves no room for the 3 mm joint"),
+  )
+
+  expect complaints(grid("3", repeat)) is [only]
+    and only.contains(": square (line 4) and square (line 4, shifted by {fault}")
+}
+
+test "a gap and an overlap of equal area are both reported" {
+  found = complaints(grid("0", "200,0 0,100") + "; tile square at 90,0 color blue")
+  expect found.size == 2
+  expect found[0].ends_with("square (line 4) and square (line 5) cover the same floor")
+  expect found[1].contains("about 10 mm of bare floor")
+}
+
+test "a tile laid twice doesn't make up for a missing one" {
+  expect flaws(grid("3", "206,0 0,103") + "; tile square at 206,103 color blue") == "overlap gap"
+}
+
+test "a chip that lies on a faraway copy is named" {
+  chip = "; shape chip 0,0 0.1,0 0,0.1; tile chip at 10350,50 color blue"
+  expect complaints(grid("3", "103,0 0,103") + chip) is [only]
+    and only.contains("square (line 4) and chip (line 6, shifted by -10300,0)")
+}
+
+test "clipped corners leave a hole that isn't grout" {
+  octagon = "shape o 1,0 99,0 100,1 100,99 99,100 1,100 0,99 0,1; tile o at 0,0 color red"
+  expect flaws("joint 3; repeat 103,0 0,103; {octagon}") == "gap"
+}
+
+test "a missing tile is pointed out by the tiles around it" {
+  var source = "joint 2; repeat 30,0 0,30; shape s 0,0 8,0 8,8 0,8"
+  for i in 0..9 {
+    source += if i == 4 { ";" } else { "; tile s at {i % 3 * 10},{i / 3 * 10} color red" }
+  }
+
+  expect complaints(source) == [
+    "5: gap near 14,14: the 2 mm joint leaves about 10 mm of bare floor beside "
+      + "s (line 5), s (line 7), s (line 9) and s (line 11)",
+  ]
+}
+
+test "concave tiles interlock, even by steps smaller than the joint" {
+  outline = each(
+    "0,0 50,0 50,30 100,30 100,130 53,130 53,100 0,100",
+    "0,0 50,0 50,1 100,1 100,101 53,101 53,100 0,100",
+  )
+  expect flaws("joint 3; repeat 103,0 0,103; shape z {outline}; tile z at 0,0 color red") == ""
+}
+
+test "a point may come within one joint of a straight edge" {
+  triangles = "shape t 0,0 60,0 30,40; tile t at 0,0 color red; tile t at 95,40 turn 180 color blue"
+  expect flaws("joint 4; repeat 70,0 0,44; {triangles}") == ""
+}
+
+// A 200 mm square that's cut into wedges from its center, with 2 mm joints.
+fn fan(wedges_per_side: Int) -> Text {
+  var source = "joint 2; repeat 200,0 0,200"
+  step = (90.0 / F64(wedges_per_side)).to_radians()
+  for i in 0..wedges_per_side {
+    from = step * (F64(i) - F64(wedges_per_side) / 2.0)
+    (middle, to, setback) = (from + step / 2.0, from + step, 1.0 / (step / 2.0).sin())
+    source += "; shape w{i} {setback * middle.cos()},{setback * middle.sin()}"
+    source += " 99,{99.0 * from.tan() + 1.0 / from.cos()} 99,{99.0 * to.tan() - 1.0 / to.cos()}"
+    for turn in 0..360 by 90 { source += "; tile w{i} at 0,0 turn {turn} color red" }
+  }
+
+  source
+}
+
+test "up to eight points may meet" { expect flaws(fan(each(1, 2))) == "" }
+
+test "more points leave a hole, though their miters fill it" {
+  expect flaws(fan(each(3, 9))) == "hole"
+}
+
+expect complaints(fan(3))[0].count("(line ") == 12
+
+test "sharp points pass if their pool is small" {
+  halves =
+    "shape t 0,0 120,0 0,50; tile t at 0,0 color red; tile t at 120,53.25 turn 180 color blue"
+  expect flaws("joint 3; repeat 123,0 0,56.25; {halves}") == ""
+}
+
+test "a repeat that can't work is blamed" {
+  expect complaints(grid("3", each("103,0 206,0", "0,0 0,103")))
+    == ["2: the repeat vectors span no cell, since they're parallel or one has no length"]
+  expect complaints(grid("3", "103,0 103,1"))
+    == ["2: the repeat shifts each tile by only 0,1, which is less than the 3 mm joint"]
+  expect complaints(grid("0", "0.1,0 0,0.1"))[0]
+    .starts_with("4: square is larger than the repeating cell")
+  expect complaints(grid("0", "0.02,0 0,1000000"))[0]
+    .starts_with("4: square reaches across more than 1000 cells")
+}
+
+test "a speck in the largest cell is named" {
+  expect complaints(grid("3", "1000000,0 0,1000000")) is [only]
+    and only.contains("bare floor beside square (line 4")
+}
+
+test "the tolerance holds in the largest cell" {
+  (side, expected) = each(("999997", ""), ("999996.98", "gap"), ("999997.02", "overlap"))
+  slab = "shape s 0,0 {side},0 {side},{side} 0,{side}; tile s at -1000000,1000000 color red"
+  expect flaws("joint 3; repeat 1000000,0 1000000,1000000; {slab}") == expected
+}
