@@ -3,15 +3,29 @@
 import cli
 import io
 import printf
-import ./floor
+import ./drawing
+import ./floor { Floor }
+import ./geometry { Point }
 import ./pattern { Rejection }
 
-// Checks that a repeating tile pattern leaves no gaps or overlaps.
+// No drawing is printed or saved until the pattern has passed.
+claim before io.save_or_print(_, _) { floor.check returned _ }
+
+// Checks that a repeating tile pattern leaves no gaps or overlaps, and draws it as SVG.
 data Options {
   file: cli.FileOrDash,  // the pattern, or - for standard input
+  out: cli.File?,        // save the drawing here, in place of printing it
+  width: PatchSide?,     // the width of floor to draw (default: about four repeats)
+  height: PatchSide?,    // the height of floor to draw (default: the width)
+  check: Bool,           // only check the pattern, and draw nothing
 }
 
-Options is cli.Cli { file as "FILE" }
+Options is cli.Cli {
+  file as "FILE", out as "-o --out", width as "--width MM", height as "--height MM"
+}
+
+// In millimeters, so that a unit is a nanometer.
+type PatchSide = Decimal(6) where 0.001 <= it <= 1_000_000, "must be from 0.001 to 1000000 mm"
 
 fn main() -> u8 {
   options = cli.read<Options>("tiles") catch e { return cli.report(e) }
@@ -19,7 +33,21 @@ fn main() -> u8 {
     return io.report(2, "tiles: {e}")
   }
 
-  _ = floor.check(pattern.parse(source)) catch e { return report_rejection(options.file, e) }
+  passed = floor.check(pattern.parse(source)) catch e { return report_rejection(options.file, e) }
+  if options.check { return 0 }
+  write_drawing(passed, options) catch e { io.report(3, "tiles: can't write the drawing: {e}") }
+}
+
+// Returns the exit code.
+fn write_drawing(passed: Floor, options: Options) -> u8 {
+  out = options.out?.path()
+  if options.file.path() is some(input) and out is some(output) and io.is_same_file(input, output) {
+    return io.report(2, "tiles: the drawing would overwrite the pattern")
+  }
+
+  width = options.width?.units else drawing.default_side(passed)
+  size = Point { x: width, y: options.height?.units else width }
+  io.save_or_print(out, add => drawing.draw(passed, size, line => add("{line.xml()}\n")))
   0
 }
 
