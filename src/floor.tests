@@ -1,3 +1,4 @@
+import random
 import ./pattern { parse }
 
 // The lines of a pattern are separated by semicolons here.
@@ -144,4 +145,118 @@ test "the tolerance holds in the largest cell" {
   (side, expected) = each(("999997", ""), ("999996.98", "gap"), ("999997.02", "overlap"))
   slab = "shape s 0,0 {side},0 {side},{side} 0,{side}; tile s at -1000000,1000000 color red"
   expect flaws("joint 3; repeat 1000000,0 1000000,1000000; {slab}") == expected
+}
+
+// The model lays blocks on 10 mm graph paper, and counts how often each square of a cell is
+// covered.
+const paper_width = 4
+const paper_height = 3
+
+type Block { x: Int, y: Int, width: Int, height: Int }
+
+fn cut_up(block: Block, edit rng: random.Rng) -> List<Block> {
+  (across, down) = (rng.below(block.width), rng.below(block.height))
+  if across > 0 {
+    rest = Block { ..block, x: block.x + across, width: block.width - across }
+    cut_up(Block { ..block, width: across }, edit rng) + cut_up(rest, edit rng)
+  } else if down > 0 {
+    rest = Block { ..block, y: block.y + down, height: block.height - down }
+    cut_up(Block { ..block, height: down }, edit rng) + cut_up(rest, edit rng)
+  } else {
+    [block]
+  }
+}
+
+fn counted_flaws(blocks: [Block], stagger: Int) -> Text {
+  var layers = List.filled(paper_width * paper_height, 0)
+  for block in blocks {
+    for y in block.y..block.y + block.height {
+      for x in block.x..block.x + block.width {
+        column = (x - y.floor_div(paper_height) * stagger).floor_mod(paper_width)
+        layers[y.floor_mod(paper_height) * paper_width + column] += 1
+      }
+    }
+  }
+
+  var found = List<Text>()
+  if layers.any(count => count > 1) { found.push("overlap") }
+  if layers.has(0) { found.push("gap") }
+  found.join(" ")
+}
+
+type Mistake = nothing | moved | widened | doubled | dropped
+
+test "the verdict matches counting squares" (
+  seed: u32,
+  stagger: i8,
+  degrees: u8,
+  has_joint: Bool,
+  mistake: Mistake,
+) {
+  set_time_limit(120s)
+  var rng = random.new(seed)
+  var blocks = cut_up(Block { x: 0, y: 0, width: paper_width - 1, height: paper_height }, edit rng)
+  blocks.push(Block { x: paper_width - 1, y: 0, width: 1, height: paper_height })
+  chosen = rng.below(blocks.size)
+  match mistake {
+    :nothing => {}
+    :moved => blocks[chosen].y += 1
+    :widened => blocks[chosen].width += 1
+    :doubled => blocks.push(blocks[chosen])
+    :dropped => _ = blocks.remove(chosen)
+  }
+
+  // Neither turning the whole floor nor moving a tile by whole repeats should matter.
+  joint = if has_joint { 2 } else { 0 }
+  var source = "joint {joint}; repeat {on_paper(paper_width, 0, degrees)} {on_paper(stagger, paper_height, degrees)}"
+  for i, block in blocks {
+    (across, down) = (rng.below(7) - 3, rng.below(7) - 3)
+    place = on_paper(
+      block.x + across * paper_width + down * stagger,
+      block.y + down * paper_height,
+      degrees,
+    )
+    (right, bottom) = (10 * block.width - joint, 10 * block.height - joint)
+    source += "; shape b{i} 0,0 {right},0 {right},{bottom} 0,{bottom}"
+    source += "; tile b{i} at {place} turn {degrees} color red"
+  }
+
+  expect flaws(source) == counted_flaws(blocks, stagger)
+}
+
+fn on_paper(x: Int, y: Int, degrees: u8) -> Text {
+  angle = F64(degrees).to_radians()
+  (right, down) = (F64(10 * x), F64(10 * y))
+  "{right * angle.cos() - down * angle.sin()},{right * angle.sin() + down * angle.cos()}"
+}
+
+table Extreme   | text: Str {
+  zero          | "0"
+  least         | "0.000001"
+  hair          | "0.011"
+  one           | "1"
+  negative      | "-7"
+  hundred       | "100"
+  most          | "1000000"
+  most_negative | "-1000000"
+}
+
+test "any sizes get a verdict, and a rejection has a line" (sizes: [Extreme; 13], degrees: u8) {
+  set_time_limit(120s)
+  points = List.filled_by(6, i => "{sizes[2 * i].text},{sizes[2 * i + 1].text}")
+  source =
+    "joint {sizes[12].text}; repeat {points[..2].join(" ")}; shape s {points[2..5].join(" ")}"
+  for complaint in complaints("{source}; tile s at {points[5]} turn {degrees} color red") {
+    expect complaint.cut(':').0.to_int() is some(1..=4)
+  }
+}
+
+test "a damaged file gets a verdict" (position: u16, new_byte: u8?) {
+  set_time_limit(120s)
+  var source = grid("3", "103,0 0,103").into_bytes()
+  index = Int(position) % source.size
+  if new_byte is some(byte) { source[index] = byte } else { source.truncate(index) }
+  for complaint in complaints(source.utf8_lossy()) {
+    expect complaint.cut(':').0.to_int() is some(1..=5)
+  }
 }
