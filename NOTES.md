@@ -14,3 +14,13 @@
 5. A floor that fits is accepted, however its motif and repeat vectors are written.
 6. Every rejection names the line or the tiles at fault.
 7. Only a pattern that passes is drawn, and the drawing shows every tile in the patch.
+
+## Other rules that a user would notice
+- A notch in a tile that's narrower than the joint is simply filled with grout.
+- A part of a tile that's thinner than the tolerance can lie on another unnoticed, if the joint is 0.
+- Neighboring corners of a shape have to be over 0.01 mm apart, so don't repeat the first at the end.
+- A turn is from -360 to 360 degrees.
+- `joint`, `grout`, `repeat` and each shape's name may be given once. A line that's missing is
+  reported at the file's last line.
+- A flaw recurs in every cell, and is reported where most of its tiles are as the file puts them.
+- `--out` may not name the pattern's own file, and is ignored with `--check`.
