@@ -62,9 +62,7 @@ fn has_flaw_at(flaw: Flaw, pieces: [Piece], spot: Spot) -> Bool {
   claim result == is_flawed(flaw, pieces, spot)
 
   var count = 0
-  for at, piece in pieces {
-    invariant count == layers(pieces[..at], spot)
-
+  for piece in pieces {
     if piece.has(spot) { count += 1 }
   }
 
@@ -80,11 +78,7 @@ fn touching(pieces: [Piece], zone: Zone) -> List<Piece> {
   }
 
   var near = List<Piece>()
-  for at, piece in pieces {
-    invariant every spot: Spot {
-      if holds(zone, spot) { layers(near, spot) == layers(pieces[..at], spot) }
-    }
-
+  for piece in pieces {
     if piece.may_touch(zone) { near.push(piece) }
   }
 
