@@ -50,7 +50,10 @@ pub fn pool(pattern: Pattern, cell: Cell, spot: Point) -> Problem {
   // Growing the tiles until the joints close leaves only the pool open.
   closing = pattern.joint + 2 * lengths.tolerance
   walls = walls_of(nearby, placed => joints.clearance(placed.corners(pattern), closing))
-  middle = centered(walls, spot)
+
+  // Centering can lead out of the pool, along an arm of it from which some of its tiles are hidden.
+  (found, moved) = (spot.vector(), centered(walls, spot))
+  middle = if room_around(walls, moved) > room_around(walls, found) { moved } else { found }
   widest = millimeters(joints.widest_pool * F64(pattern.joint))
   accuse(
     pattern,
@@ -114,6 +117,10 @@ fn centered(walls: [Wall], spot: Point) -> Vector {
   }
 
   middle
+}
+
+fn room_around(walls: [Wall], spot: Vector) -> F64 {
+  walls.map(wall => wall.edge.distance_to(spot)).min() else panic("a pattern has a tile")
 }
 
 fn seen_from(walls: [Wall], spot: Vector) -> List<Placed> {

@@ -1,19 +1,7 @@
 import random
-import ./pattern { parse }
-
-// The lines of a pattern are separated by semicolons here.
-fn complaints(source: Str) -> List<Text> {
-  _ = check(parse(source.replace(";", "\n"))) catch e {
-    return e.problems.map(problem => "{problem.line}: {problem.message}")
-  }
-
-  []
-}
-
-// The first word of each complaint.
-fn flaws(source: Str) -> Text {
-  complaints(source).map(text => Text(text.words().list()[1])).join(" ")
-}
+import vectors { vec2 }
+import ./geometry { Vector }
+import ./helpers { complaints, flaws, inset, laid }
 
 // A 100 mm square on line 4.
 fn grid(joint: Str, repeat: Str) -> Text {
@@ -118,6 +106,41 @@ test "more points leave a hole, though their miters fill it" {
 }
 
 expect complaints(fan(3))[0].count("(line ") == 12
+
+// Where a ray from the center leaves a 200 mm square.
+fn on_square(degrees: F64) -> Vector {
+  heading = vec2(degrees.to_radians().cos(), degrees.to_radians().sin())
+  heading.scale(100.0 / heading.max_abs_component())
+}
+
+// Eight equal wedges of the square, whose points lie on a circle that's `pool` across. A ninth is
+// a sliver that takes up the rest of the turn, and stops well short of the circle.
+fn uneven_fan(joint: F64, pool: F64, degrees: u8) -> Text {
+  step = 2.0 * (joint / pool).asin().to_degrees()
+  wedges = List.filled_by(9, i => {
+    from = 20.0 + step * F64(i)
+    to = min(from + step, 380.0)
+    square_corners = [45.0, 135.0, 225.0, 315.0].filter(angle => from < angle < to)
+    rim = ([from] + square_corners + [to]).map(on_square)
+    inset([vec2(0.0, 0.0)] + rim, joint / 2.0)
+  })
+
+  laid(joint, [vec2(200.0, 0.0), vec2(0.0, 200.0)], wedges, degrees)
+}
+
+test "a pool just over 2.7 joints is a hole, whichever way it faces" (degrees: u8) {
+  set_time_limit(120s)
+  joint = each(1.0, 3.0)
+  found = complaints(uneven_fan(joint, 2.7 * joint + 0.03, degrees))
+  expect found.size == 1 and found[0].contains(": hole near ")
+  for i in 0..8 { expect found[0].contains("t{i} (line {2 * i + 4})") }
+}
+
+test "a pool 2% under the limit is grout, whichever way it faces" (degrees: u8) {
+  set_time_limit(120s)
+  joint = each(1.0, 3.0)
+  expect flaws(uneven_fan(joint, 0.98 * 2.7 * joint, degrees)) == ""
+}
 
 test "sharp points pass if their pool is small" {
   halves =

@@ -26,3 +26,9 @@ test "the clearance keeps its distance around a corner" {
 
 expect not has_sharp_corner(polygon([(0, 0), (10, 0), (0, 10)]))
 expect has_sharp_corner(polygon([(0, 0), (10, 0), (0, 9)]))
+
+// A point of 43.6° is set back by 2.693 half joints, and one of 43.4° by 2.705.
+test "a corner is sharp as soon as a ring of them would make too wide a pool" {
+  expect not has_sharp_corner(polygon([(0, 0), (1000, -400), (1000, 400)]))
+  expect has_sharp_corner(polygon([(0, 0), (1000, -398), (1000, 398)]))
+}
