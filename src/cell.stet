@@ -55,6 +55,15 @@ fn Cell.indexes_under(self, polygon: [Point]) -> Bounds {
   Bounds.around(polygon.map(corner => @index_of(corner)))
 }
 
+// The shift that leads to the cell that a point is in.
+pub fn Cell.home_of(self, point: Point) -> Point { @shift_to(@index_of(point)) }
+
+// Two points that `each_shift_onto` treats as it would all of these.
+pub fn Cell.stand_in_for(self, region: [Point]) -> List<Point> {
+  indexes = @indexes_under(region)
+  [@shift_to(indexes.low), @shift_to(indexes.high)]
+}
+
 // How many times a polygon crosses from one cell into the next, along either vector.
 pub fn Cell.span_of(self, polygon: [Point]) -> Int {
   indexes = @indexes_under(polygon)
@@ -80,7 +89,7 @@ pub fn Cell.find(self, flaw: coverage.Flaw, outlines: [List<Point>]) -> Point? {
 
 // The pieces that all the copies of an outline put on the grid.
 fn Cell.fold(self, outline: [Point]) -> List<Piece> {
-  home = @shift_to(@index_of(outline[0]))
+  home = @home_of(outline[0])
   slicing.slice(outline.map(corner => @measure(corner.minus(home), rows)))
     .flat_map(fold_rows)
     .flat_map(fold_columns)

@@ -27,7 +27,7 @@ pub fn draw<E>(floor: Floor, size: Point, write_line: fn(Html) fails E) {
     """)
 
   patch = Bounds { low: origin, high: size }
-  region = [origin, Point { x: size.x, y: 0 }, size, Point { x: 0, y: size.y }]
+  region = patch.corners()
   for tile in floor.pattern.tiles {
     floor.cell.each_shift_onto(region, tile.corners, shift => {
       corners = geometry.shifted(tile.corners, shift)

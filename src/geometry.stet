@@ -63,12 +63,24 @@ pub fn Bounds.meets(self, other: Bounds) -> Bool {
     and other.low.y <= @high.y
 }
 
+pub fn Bounds.shifted(self, shift: Point) -> Bounds {
+  Bounds { low: @low.plus(shift), high: @high.plus(shift) }
+}
+
+pub fn Bounds.corners(self) -> List<Point> {
+  [@low, Point { x: @high.x, y: @low.y }, @high, Point { x: @low.x, y: @high.y }]
+}
+
 pub data Edge { from: Point, to: Point }
 
 pub fn Edge.direction(self) -> Point { @to.minus(@from) }
 pub fn Edge.length(self) -> F64 { @direction().vector().length() }
 
-fn Edge.bounds(self) -> Bounds { Bounds.around([@from, @to]) }
+pub fn Edge.bounds(self) -> Bounds { Bounds.around([@from, @to]) }
+
+pub fn Edge.shifted(self, shift: Point) -> Edge {
+  Edge { from: @from.plus(shift), to: @to.plus(shift) }
+}
 
 // Whether `other` crosses or touches the endless line through this edge.
 fn Edge.line_meets(self, other: Edge) -> Bool {
