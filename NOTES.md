@@ -17,6 +17,9 @@
 
 ## Other rules that a user would notice
 - A notch in a tile that's narrower than the joint is simply filled with grout.
+- A sharp point's miter stops at a tile, or where the grout stays down to one joint wide for a
+  quarter of a joint. Until then it's part of the place where joints meet.
+- A point sharper than about 0.1° has no miter, so the grout in front of it is refused as a gap.
 - A part of a tile that's thinner than the tolerance can lie on another unnoticed, if the joint is 0.
 - Neighboring corners of a shape have to be over 0.01 mm apart, so don't repeat the first at the end.
 - A turn is from -360 to 360 degrees.

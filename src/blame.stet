@@ -4,7 +4,7 @@ import math { tau }
 import vectors { vec2 }
 import ./cell { Cell }
 import ./geometry { Edge, Point, Vector }
-import ./joints
+import ./joints { Stops }
 import ./lengths
 import ./pattern { Pattern, Problem, Tile }
 
@@ -28,9 +28,12 @@ pub fn overlap(pattern: Pattern, cell: Cell, spot: Point) -> Problem {
   accuse(pattern, [first, second], spot, "overlap", names => "{names} {fault}")
 }
 
-pub fn gap(pattern: Pattern, cell: Cell, spot: Point) -> Problem {
+pub fn gap(pattern: Pattern, cell: Cell, stops: [Stops], spot: Point) -> Problem {
   nearby = nearest_first(pattern, cell, spot)
-  walls = walls_of(nearby, placed => joints.center_line(placed.corners(pattern), pattern.joint))
+  walls = walls_of(nearby, placed => {
+    joints.center_line(placed.corners(pattern), pattern.joint, stops[placed.tile])
+  })
+
   middle = centered(walls, spot)
   closest = walls.min_by(wall => wall.edge.distance_to(middle)) else panic("a pattern has a tile")
   size = match chord(walls, middle, closest.edge.nearest_point(middle) - middle) {

@@ -27,6 +27,6 @@ test "an outline counts wherever it lies" (x: Small, y: Small) {
   width = each(3, 4, 5)
   brick =
     geometry.shifted([point(0, 0), point(width, 0), point(width, 2), point(0, 2)], point(x, y))
-  expect (cell.find(:gap, [joints.grouted(brick, 0)]) is not none) == (width < 4)
+  expect (cell.find(:gap, [joints.grouted(brick, 0, Map())]) is not none) == (width < 4)
   expect (cell.find(:overlap, [joints.clearance(brick, 0)]) is not none) == (width > 4)
 }

@@ -4,6 +4,7 @@ import ./cell { Cell }
 import ./geometry
 import ./joints
 import ./lengths
+import ./miters
 import ./pattern { Pattern, Problem, Rejection, Tile }
 
 // How many cells one tile may reach across. The grid's integers need some bound.
@@ -66,8 +67,12 @@ fn find_overlap(pattern: Pattern, cell: Cell) -> Problem? {
 }
 
 fn find_gap(pattern: Pattern, cell: Cell) -> Problem? {
-  outlines = pattern.tiles.map(tile => joints.grouted(tile.corners, pattern.joint))
-  blame.gap(pattern, cell, try cell.find(:gap, outlines))
+  stops = miters.stops(pattern, cell)
+  outlines = List.filled_by(
+    stops.size,
+    i => joints.grouted(pattern.tiles[i].corners, pattern.joint, stops[i]),
+  )
+  blame.gap(pattern, cell, stops, try cell.find(:gap, outlines))
 }
 
 // The long miters of sharp points could otherwise fill a hole of any size.

@@ -67,6 +67,11 @@ pub fn Bounds.shifted(self, shift: Point) -> Bounds {
   Bounds { low: @low.plus(shift), high: @high.plus(shift) }
 }
 
+pub fn Bounds.widened(self, distance: Int) -> Bounds {
+  diagonal = Point { x: distance, y: distance }
+  Bounds { low: @low.minus(diagonal), high: @high.plus(diagonal) }
+}
+
 pub fn Bounds.corners(self) -> List<Point> {
   [@low, Point { x: @high.x, y: @low.y }, @high, Point { x: @low.x, y: @high.y }]
 }

@@ -20,20 +20,30 @@ const arc_step = pi / 8.0
 // from a corner of about 0.1°, is rounded off instead.
 const longest_miter = 1000.0
 
+// How long a tile's miters may be, by their corners' indexes. The others run their whole length.
+pub type Stops = Map<Size, F64>
+
+// The grout in front of a sharp corner. It narrows from about a joint wide to a point.
+pub data Miter { corner: Size, start: Point, heading: Vector, length: F64, half_joint: F64 }
+
+pub fn Miter.half_width_at(self, distance: F64) -> F64 {
+  (@length - distance) * @half_joint / (@length.powi(2) - @half_joint.powi(2)).sqrt()
+}
+
 // The floor that a tile needs to itself. If two of these overlap, their tiles are less than a joint
 // apart. Its corners are round, since the grout beyond a corner is shared by all who meet there.
 pub fn clearance(corners: [Point], joint: Int) -> List<Point> {
   grow(corners, F64(joint) / 2.0 - margin, :round)
 }
 
-// The floor that a tile and its half joints cover, with those carried on until they meet.
-pub fn grouted(corners: [Point], joint: Int) -> List<Point> {
-  grow(corners, F64(joint) / 2.0 + margin, :mitered)
+// The floor that a tile and its half joints cover, with those carried on until they meet or stop.
+pub fn grouted(corners: [Point], joint: Int, stops: Stops) -> List<Point> {
+  grow(corners, F64(joint) / 2.0 + margin, :mitered(stops))
 }
 
 // The same with no tolerance, for measuring a gap.
-pub fn center_line(corners: [Point], joint: Int) -> List<Point> {
-  grow(corners, F64(joint) / 2.0, :mitered)
+pub fn center_line(corners: [Point], joint: Int, stops: Stops) -> List<Point> {
+  grow(corners, F64(joint) / 2.0, :mitered(stops))
 }
 
 // The floor within half the widest pool of a tile. A spot outside all of these is the center of a
@@ -42,18 +52,28 @@ pub fn surroundings(corners: [Point], joint: Int) -> List<Point> {
   grow(corners, widest_pool * (F64(joint) / 2.0 + margin), :round)
 }
 
-// Whether a miter reaches outside the tile's surroundings, which it takes to make too wide a pool.
-pub fn has_sharp_corner(corners: [Point]) -> Bool {
-  bends(corners).any(bend => bend.turn() > 0.0 and bend.miter_ratio() > widest_pool)
+pub fn has_sharp_corner(corners: [Point]) -> Bool { bends(corners).any(bend => bend.is_sharp()) }
+
+// The miters that `grouted` gives the sharp corners, if nothing stops them.
+pub fn long_miters(corners: [Point], joint: Int) -> List<Miter> {
+  half_joint = F64(joint) / 2.0 + margin
+  bends(corners).filter(bend => bend.is_sharp() and bend.can_miter()).map(bend => Miter {
+    corner: bend.corner,
+    start: bend.after.from,
+    heading: geometry.rotated(outward(bend.before, 1.0), bend.turn() / 2.0),
+    length: half_joint * bend.miter_ratio(),
+    half_joint,
+  })
 }
 
-type CornerStyle = round | mitered
+type CornerStyle = round | mitered(Stops)
 
-type Bend { before: Edge, after: Edge }
+type Bend { corner: Size, before: Edge, after: Edge }
 
 fn bends(corners: [Point]) -> List<Bend> {
   edges = geometry.edges(corners)
   List.filled_by(edges.size, i => Bend {
+    corner: i,
     before: edges[(i - 1).floor_mod(edges.size)],
     after: edges[i],
   })
@@ -67,6 +87,12 @@ fn Bend.turn(self) -> F64 {
 
 // How far the corner moves when both of its edges move out by 1.
 fn Bend.miter_ratio(self) -> F64 { 1.0 / (@turn() / 2.0).cos() }
+
+fn Bend.can_miter(self) -> Bool { @miter_ratio() <= longest_miter }
+
+// Whether its miter reaches outside the tile's surroundings, which it takes to make too wide a
+// pool.
+fn Bend.is_sharp(self) -> Bool { @turn() > 0.0 and @miter_ratio() > widest_pool }
 
 fn outward(edge: Edge, distance: F64) -> Vector {
   along = edge.direction().vector()
@@ -95,7 +121,15 @@ fn Bend.offsets(self, distance: F64, style: CornerStyle) -> List<Vector> {
     return [start, vec2(0.0, 0.0), outward(@after, distance)]
   }
 
-  if style is :mitered and @miter_ratio() <= longest_miter { return [miter] }
+  if style is :mitered(stops) and @can_miter() {
+    length = stops.get(@corner) else return [miter]
+    if length >= miter.length() { return [miter] }
+
+    // The end is cut square.
+    share = (miter.length() - length) / (miter.length() - distance / @miter_ratio())
+    return [miter.mix(start, share), miter.mix(outward(@after, distance), share)]
+  }
+
   steps = geometry.whole((turn.abs() / arc_step).ceil())
   List.filled_by(steps + 1, step => geometry.rotated(start, turn * F64(step) / F64(steps)))
 }

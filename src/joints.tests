@@ -9,12 +9,12 @@ const joint_width = 2 * lengths.millimeter
 
 test "half joints meet in miters, at outside and inside corners" {
   ell = polygon([(0, 0), (20, 0), (20, 10), (10, 10), (10, 20), (0, 20)])
-  expect center_line(ell, joint_width)
+  expect center_line(ell, joint_width, Stops())
     == polygon([(-1, -1), (21, -1), (21, 11), (11, 11), (11, 21), (-1, 21)])
 }
 
 test "the tolerance is allowed both ways, even with no joint" {
-  expect Bounds.around(grouted(square, 0)).low == Point { x: -5010, y: -5010 }
+  expect Bounds.around(grouted(square, 0, Stops())).low == Point { x: -5010, y: -5010 }
   expect Bounds.around(clearance(square, 0)).low == Point { x: 5010, y: 5010 }
 }
 
