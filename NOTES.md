@@ -16,7 +16,8 @@
 7. Only a pattern that passes is drawn, and the drawing shows every tile in the patch.
 
 ## Other rules that a user would notice
-- A notch in a tile that's narrower than the joint is simply filled with grout.
+- A notch in a tile that's narrower than the joint is filled with grout. But if it flares, as a
+  V-shaped chip does, its corners' miters may not meet over its mouth, and that's a gap.
 - A sharp point's miter stops at a tile, or where the grout stays down to one joint wide for a
   quarter of a joint. Until then it's part of the place where joints meet.
 - A point sharper than about 0.1° has no miter, so the grout in front of it is refused as a gap.
