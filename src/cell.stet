@@ -4,6 +4,8 @@ import ./geometry { Bounds, Point }
 import ./lengths
 import ./slicing
 
+part proofs/cell
+
 // For the coverage search, the cell is stretched into a square grid. With this many rows, they're
 // about a nanometer apart in the largest cell.
 const rows = 1 << 40
@@ -14,9 +16,38 @@ const grid = Zone { top: 0, bottom: rows, left: 0, right: columns }
 // crosses few cells however slanted the designer's pair is.
 pub type Cell { pub readonly short: Point, pub readonly long: Point }
 
+spec data Counts { of_first: Int, of_second: Int }
+
+spec fn leads_to(first: Point, second: Point, counts: Counts, shift: Point) -> Bool {
+  shift.x == counts.of_first * first.x + counts.of_second * second.x
+    and shift.y == counts.of_first * first.y + counts.of_second * second.y
+}
+
+// Whether two vectors put a copy of the motif at this shift.
+pub spec fn is_repeat(first: Point, second: Point, shift: Point) -> Bool {
+  any counts: Counts { leads_to(first, second, counts, shift) }
+}
+
+// Whether the cell's vectors make just the copies that these two do.
+pub spec fn Cell.repeats_as(self, first: Point, second: Point) -> Bool {
+  every shift: Point {
+    is_repeat(@short, @long, shift) == is_repeat(first, second, shift)
+  }
+}
+
+// Whether two vectors are parallel, or put a copy within the tolerance of the motif itself.
+pub spec fn span_no_cell(first: Point, second: Point) -> Bool {
+  first.x * second.y == first.y * second.x or any shift: Point {
+    is_repeat(first, second, shift)
+      and 0 < shift.x * shift.x + shift.y * shift.y <= lengths.tolerance * lengths.tolerance
+  }
+}
+
 // Returns none if the vectors are parallel, to within the tolerance.
 pub fn Cell.spanned_by(first: Point, second: Point) -> Cell? {
   claim if result is some(cell) { cell.short.cross(cell.long) == first.cross(second).abs() }
+  claim if result is some(cell) { cell.repeats_as(first, second) }
+  claim if result is none { span_no_cell(first, second) }
 
   if first.cross(second) == 0 { return none }
 
@@ -24,17 +55,27 @@ pub fn Cell.spanned_by(first: Point, second: Point) -> Cell? {
   var short = first, long = second
   loop {
     invariant short.cross(long).abs() == first.cross(second).abs()
+    invariant every shift: Point {
+      is_repeat(short, long, shift) == is_repeat(first, second, shift)
+    }
 
     steps = long.dot(short).div_round(short.dot(short), :half_down) else panic("neither is zero")
+    spec before = long
     long = long.minus(short.times(Int(steps)))
+    proof sliding_keeps_repeats(short, before, long, steps)
+    proof swapping_keeps_repeats(short, long)
     if long.dot(long) >= short.dot(short) { break }
     swap(edit short, edit long)
   }
 
-  if short.vector().length() <= F64(lengths.tolerance) { return none }
+  prove leads_to(short, long, Counts { of_first: 1, of_second: 0 }, short)
+  if short.dot(short) <= lengths.tolerance * lengths.tolerance { return none }
 
   // An outline that runs clockwise on the floor has to do so on the grid too.
-  Cell { short, long: if short.cross(long) > 0 { long } else { long.times(-1) } }
+  if short.cross(long) > 0 { return Cell { short, long } }
+  opposite = long.times(-1)
+  proof flipping_keeps_repeats(short, long, opposite)
+  Cell { short, long: opposite }
 }
 
 pub fn Cell.area(self) -> i128 { @short.cross(@long) }
