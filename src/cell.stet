@@ -1,20 +1,18 @@
 // The repeating cell, and how the floor folds into it.
-import ./coverage { Piece, Side, Spot, Zone }
+import ./coverage { Piece }
+import ./folding { columns, grid, rows }
 import ./geometry { Bounds, Point }
 import ./lengths
 import ./slicing
 
 part proofs/cell
 
-// For the coverage search, the cell is stretched into a square grid. With this many rows, they're
-// about a nanometer apart in the largest cell.
-const rows = 1 << 40
-const columns: i128 = slicing.columns_per_unit * rows
-const grid = Zone { top: 0, bottom: rows, left: 0, right: columns }
-
 // Many pairs of vectors make the same copies. This is the shortest such pair, so that a tile
 // crosses few cells however slanted the designer's pair is.
 pub type Cell { pub readonly short: Point, pub readonly long: Point }
+  claim exact_cross(@short, @long) > 0
+
+spec fn exact_cross(first: Point, second: Point) -> Int { first.x * second.y - first.y * second.x }
 
 spec data Counts { of_first: Int, of_second: Int }
 
@@ -37,7 +35,7 @@ pub spec fn Cell.repeats_as(self, first: Point, second: Point) -> Bool {
 
 // Whether two vectors are parallel, or put a copy within the tolerance of the motif itself.
 pub spec fn span_no_cell(first: Point, second: Point) -> Bool {
-  first.x * second.y == first.y * second.x or any shift: Point {
+  exact_cross(first, second) == 0 or any shift: Point {
     is_repeat(first, second, shift)
       and 0 < shift.x * shift.x + shift.y * shift.y <= lengths.tolerance * lengths.tolerance
   }
@@ -85,9 +83,33 @@ fn Cell.shift_to(self, index: Point) -> Point { @short.times(index.x).plus(@long
 
 // Measures a point along the two vectors, in steps of which `steps` make a vector.
 fn Cell.measure(self, point: Point, steps: Int) -> Point {
+  claim is_quotient(result.x, exact_cross(point, @long) * steps, exact_cross(@short, @long))
+  claim is_quotient(result.y, exact_cross(@short, point) * steps, exact_cross(@short, @long))
+
   x = point.cross(@long).mul_div(steps, @area(), :floor) else panic("a cell has an area")
   y = @short.cross(point).mul_div(steps, @area(), :floor) else panic("a cell has an area")
   Point { x: Int(x), y: Int(y) }
+}
+
+// The copies that the folding counts are the floor's own: to repeat a point by the cell's vectors
+// is to move it by that many whole cells of the grid.
+pub proof fn repeats_are_whole_cells(
+  cell: Cell,
+  point: Point,
+  moved: Point,
+  across: Int,
+  down: Int,
+) {
+  require moved.x == point.x + across * cell.short.x + down * cell.long.x
+  require moved.y == point.y + across * cell.short.y + down * cell.long.y
+  require cell.measure(point, rows) returns _, cell.measure(moved, rows) returns _
+  claim cell.measure(moved, rows).x == cell.measure(point, rows).x + across * rows
+  claim cell.measure(moved, rows).y == cell.measure(point, rows).y + down * rows
+
+  area = exact_cross(cell.short, cell.long)
+  (from, to) = (cell.measure(point, rows), cell.measure(moved, rows))
+  quotient_moves_by(exact_cross(point, cell.long), area, from.x, to.x, across)
+  quotient_moves_by(exact_cross(cell.short, point), area, from.y, to.y, down)
 }
 
 fn Cell.index_of(self, point: Point) -> Point { @measure(point, 1) }
@@ -122,47 +144,19 @@ pub fn Cell.each_shift_onto<E>(self, region: [Point], polygon: [Point], visit: f
 
 // Finds a flaw in the floor that's made of all copies of the outlines.
 pub fn Cell.find(self, flaw: coverage.Flaw, outlines: [List<Point>]) -> Point? {
-  spot = try coverage.find(flaw, outlines.flat_map(outline => @fold(outline)), grid)
+  claim (result is none) == folding.is_free_of(flaw, @pieces_of(outlines))
+
+  parts = folding.fold(@pieces_of(outlines))
+  spot = try coverage.find(flaw, parts, grid)
   across = @short.vector().scale(F64(spot.x) / F64(columns))
   down = @long.vector().scale(F64(spot.y) / F64(rows))
   Point.nearest_to(across + down)
 }
 
-// The pieces that all the copies of an outline put on the grid.
-fn Cell.fold(self, outline: [Point]) -> List<Piece> {
-  home = @home_of(outline[0])
-  slicing.slice(outline.map(corner => @measure(corner.minus(home), rows)))
-    .flat_map(fold_rows)
-    .flat_map(fold_columns)
-}
-
-fn fold_rows(piece: Piece) -> List<Piece> {
-  var parts = List<Piece>()
-  for index in piece.top.floor_div(rows)..piece.bottom.ceil_div(rows) {
-    up = index * rows
-    parts.push(Piece {
-      top: max(piece.top - up, 0),
-      bottom: min(piece.bottom - up, rows),
-      left: Side { ..piece.left, y: piece.left.y - up },
-      right: Side { ..piece.right, y: piece.right.y - up },
-    })
-  }
-
-  parts
-}
-
-fn fold_columns(piece: Piece) -> List<Piece> {
-  leftmost = min(piece.left.at(piece.top), piece.left.at(piece.bottom - 1))
-  rightmost = max(piece.right.at(piece.top), piece.right.at(piece.bottom - 1))
-  var copies = List<Piece>()
-  for index in Int(leftmost.floor_div(columns))..=Int(rightmost.floor_div(columns)) {
-    back = columns * index
-    copies.push(Piece {
-      ..piece,
-      left: Side { ..piece.left, x: piece.left.x - back },
-      right: Side { ..piece.right, x: piece.right.x - back },
-    })
-  }
-
-  copies
+// Cuts one copy of each outline into pieces, which are measured in the grid's rows and columns.
+pub fn Cell.pieces_of(self, outlines: [List<Point>]) -> List<Piece> {
+  outlines.flat_map(outline => {
+    home = @home_of(outline[0])
+    slicing.slice(outline.map(corner => @measure(corner.minus(home), rows)))
+  })
 }

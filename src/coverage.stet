@@ -15,20 +15,22 @@ pub data Zone { top: Int, bottom: Int, left: i128, right: i128 } where top < bot
 
 pub type Flaw = gap | overlap
 
-spec fn column(side: Side, y: Int) -> Int { side.x + side.slope * (y - side.y) }
+pub spec fn column(side: Side, y: Int) -> Int { side.x + side.slope * (y - side.y) }
 
-spec fn covers(piece: Piece, spot: Spot) -> Bool {
+pub spec fn covers(piece: Piece, spot: Spot) -> Bool {
   piece.top <= spot.y < piece.bottom
     and column(piece.left, spot.y) <= spot.x < column(piece.right, spot.y)
 }
 
-spec fn holds(zone: Zone, spot: Spot) -> Bool {
+pub spec fn holds(zone: Zone, spot: Spot) -> Bool {
   zone.top <= spot.y < zone.bottom and zone.left <= spot.x < zone.right
 }
 
-spec fn layers(pieces: [Piece], spot: Spot) -> Int { pieces.count(piece => covers(piece, spot)) }
+pub spec fn layers(pieces: [Piece], spot: Spot) -> Int {
+  pieces.count(piece => covers(piece, spot))
+}
 
-spec fn is_flawed(flaw: Flaw, pieces: [Piece], spot: Spot) -> Bool {
+pub spec fn is_flawed(flaw: Flaw, pieces: [Piece], spot: Spot) -> Bool {
   match flaw {
     :gap => layers(pieces, spot) == 0
     :overlap => layers(pieces, spot) >= 2

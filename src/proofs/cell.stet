@@ -64,3 +64,14 @@ proof fn flipping_keeps_repeats(kept: Point, before: Point, after: Point) {
     }
   }
 }
+
+// Rounded down.
+spec fn is_quotient(quotient: Int, dividend: Int, divisor: Int) -> Bool {
+  quotient * divisor <= dividend < (quotient + 1) * divisor
+}
+
+proof fn quotient_moves_by(cross: Int, area: Int, from: Int, to: Int, cells: Int) {
+  require area > 0, is_quotient(from, cross * rows, area)
+  require is_quotient(to, (cross + cells * area) * rows, area)
+  claim to == from + cells * rows
+}
