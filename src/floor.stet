@@ -1,8 +1,9 @@
 // Decides whether a pattern's tiles and joints cover the floor exactly once.
 import ./blame
 import ./cell { Cell }
-import ./geometry
-import ./joints
+import ./folding { is_free_of }
+import ./geometry { Point }
+import ./joints { Stops }
 import ./lengths
 import ./miters
 import ./pattern { Pattern, Problem, Rejection, Tile }
@@ -12,9 +13,30 @@ const max_span = 1000
 
 // A pattern that has passed. Only `check` can make one.
 pub type Floor { pub readonly pattern: Pattern, pub readonly cell: Cell }
+  claim @cell.repeats_as(@pattern.repeat.first, @pattern.repeat.second)
+  claim fits(@pattern, @cell)
+
+// Rules 1 to 4 of NOTES.md, for the pieces that the grown tiles are cut into. No tile crowds
+// another, no floor is bare, and if a corner is sharp enough to make too wide a pool, there's none.
+spec fn fits(pattern: Pattern, cell: Cell) -> Bool {
+  is_free_of(:overlap, cell.pieces_of(clearances(pattern)))
+    and is_free_of(:gap, cell.pieces_of(grouted(pattern, miters.stops(pattern, cell))))
+    and (not has_sharp_corner(pattern) or is_free_of(:gap, cell.pieces_of(surroundings(pattern))))
+}
+
+spec fn has_usable_sizes(pattern: Pattern, cell: Cell) -> Bool {
+  every tile in pattern.tiles { size_problem(tile, cell, pattern.repeat.line) is none }
+}
 
 // Overlaps and gaps are looked for separately, and one of each is reported.
 pub fn check(take pattern: Pattern) -> Floor {
+  claim if succeeds { result.pattern == old pattern }
+
+  // Once the repeat and the sizes are accepted, nothing is refused but a floor that doesn't fit.
+  claim if cell_of(old pattern) returns cell and has_usable_sizes(old pattern, cell) {
+    succeeds == fits(old pattern, cell)
+  }
+
   cell = cell_of(pattern)
   reject_if_any(pattern.tiles.filter_map(tile => size_problem(tile, cell, pattern.repeat.line)))
 
@@ -62,22 +84,53 @@ fn size_problem(tile: Tile, cell: Cell, repeat_line: Int) -> Problem? {
 }
 
 fn find_overlap(pattern: Pattern, cell: Cell) -> Problem? {
-  outlines = pattern.tiles.map(tile => joints.clearance(tile.corners, pattern.joint))
-  blame.overlap(pattern, cell, try cell.find(:overlap, outlines))
+  blame.overlap(pattern, cell, try cell.find(:overlap, clearances(pattern)))
 }
 
 fn find_gap(pattern: Pattern, cell: Cell) -> Problem? {
   stops = miters.stops(pattern, cell)
-  outlines = List.filled_by(
-    stops.size,
-    i => joints.grouted(pattern.tiles[i].corners, pattern.joint, stops[i]),
-  )
-  blame.gap(pattern, cell, stops, try cell.find(:gap, outlines))
+  blame.gap(pattern, cell, stops, try cell.find(:gap, grouted(pattern, stops)))
 }
 
 // The long miters of sharp points could otherwise fill a hole of any size.
 fn find_pool(pattern: Pattern, cell: Cell) -> Problem? {
-  if not pattern.tiles.any(tile => joints.has_sharp_corner(tile.corners)) { return none }
-  outlines = pattern.tiles.map(tile => joints.surroundings(tile.corners, pattern.joint))
-  blame.pool(pattern, cell, try cell.find(:gap, outlines))
+  if not has_sharp_corner(pattern) { return none }
+  blame.pool(pattern, cell, try cell.find(:gap, surroundings(pattern)))
+}
+
+// The claims above share these four with the code, so each says for itself that it leaves out no
+// tile.
+
+fn clearances(pattern: Pattern) -> List<List<Point>> {
+  claim result.size == pattern.tiles.size
+  claim every i, tile in pattern.tiles {
+    result[i] == joints.clearance(tile.corners, pattern.joint)
+  }
+
+  pattern.tiles.map(tile => joints.clearance(tile.corners, pattern.joint))
+}
+
+fn grouted(pattern: Pattern, stops: [Stops]) -> List<List<Point>> {
+  require stops.size == pattern.tiles.size
+  claim result.size == pattern.tiles.size
+  claim every i, tile in pattern.tiles {
+    result[i] == joints.grouted(tile.corners, pattern.joint, stops[i])
+  }
+
+  List.filled_by(stops.size, i => joints.grouted(pattern.tiles[i].corners, pattern.joint, stops[i]))
+}
+
+fn surroundings(pattern: Pattern) -> List<List<Point>> {
+  claim result.size == pattern.tiles.size
+  claim every i, tile in pattern.tiles {
+    result[i] == joints.surroundings(tile.corners, pattern.joint)
+  }
+
+  pattern.tiles.map(tile => joints.surroundings(tile.corners, pattern.joint))
+}
+
+fn has_sharp_corner(pattern: Pattern) -> Bool {
+  claim result == any tile in pattern.tiles { joints.has_sharp_corner(tile.corners) }
+
+  pattern.tiles.any(tile => joints.has_sharp_corner(tile.corners))
 }

@@ -28,6 +28,9 @@ Options is cli.Cli {
 type PatchSide = Decimal(6) where 0.001 <= it <= 1_000_000, "must be from 0.001 to 1000000 mm"
 
 fn main() -> u8 {
+  // A rejection always shows in the exit code, even with --check.
+  claim if pattern.parse failed _ or floor.check failed _ { result == 1 }
+
   options = cli.read<Options>("tiles") catch e { return cli.report(e) }
   source = io.reader_or_stdin(options.file.path()).read_all() catch e {
     return io.report(2, "tiles: {e}")
