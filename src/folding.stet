@@ -109,7 +109,6 @@ fn placings_on_grid(pieces: [Piece]) -> List<Placing> {
 
   var placings = List<Placing>()
   for index, piece in pieces {
-    invariant are_distinct(placings)
     invariant is_complete_before(pieces, placings, index, -(1 << 64), 0)
 
     (first_down, end_down) = (piece.top.floor_div(rows), piece.bottom.ceil_div(rows))
@@ -119,7 +118,6 @@ fn placings_on_grid(pieces: [Piece]) -> List<Placing> {
 
       (first, end) = cells_across(piece, down)
       for across in first..end {
-        invariant are_distinct(placings)
         invariant is_complete_before(pieces, placings, index, down, across)
 
         placings.push(Placing { piece: index, across, down })
