@@ -1,4 +1,5 @@
 import ./geometry { Bounds }
+import ./slicing
 
 fn polygon(corners: [(Int, Int)]) -> List<Point> {
   corners.map(((x, y)) => Point { x, y }.times(lengths.millimeter))
@@ -31,4 +32,36 @@ expect has_sharp_corner(polygon([(0, 0), (10, 0), (0, 9)]))
 test "a corner is sharp as soon as a ring of them would make too wide a pool" {
   expect not has_sharp_corner(polygon([(0, 0), (1000, -400), (1000, 400)]))
   expect has_sharp_corner(polygon([(0, 0), (1000, -398), (1000, 398)]))
+}
+
+type Radius = Int where 1 <= it <= 12
+
+fn covers(outline: [Point], spots: [Point]) -> List<Bool> {
+  pieces = slicing.slice(outline)
+  spots.map(spot => {
+    x = slicing.columns_per_unit * spot.x
+    pieces.any(piece => {
+      piece.top <= spot.y < piece.bottom and piece.left.at(spot.y) <= x < piece.right.at(spot.y)
+    })
+  })
+}
+
+// A star's notches may be far narrower than the joint, and its edges far shorter.
+test "a grown star keeps its distance from the tile" (radii: [Radius; 9], half_joint: Radius) {
+  set_time_limit(120s)
+  star =
+    List.filled_by(9, i => Point { x: radii[i] * lengths.millimeter, y: 0 }.turned(40.0 * F64(i)))
+  distance = half_joint * lengths.millimeter / 3
+  spots = List.filled_by(900, i => Point { x: i % 30 - 15, y: i / 30 - 15 }.times(1_100_000))
+  (is_kept_clear, is_grouted) = (
+    covers(clearance(star, 2 * distance), spots),
+    covers(grouted(star, 2 * distance, Stops()), spots),
+  )
+
+  for i, spot in spots {
+    away = geometry.signed_distance(star, spot.vector())
+    if away < 0.98 * F64(distance - lengths.tolerance) { expect is_kept_clear[i] }
+    if away > F64(distance) { expect not is_kept_clear[i] }
+    if away <= F64(distance) { expect is_grouted[i] }
+  }
 }

@@ -91,3 +91,60 @@ test "a miter fills all the floor up to a slanted edge" (degrees: u8) {
   repeat = [vec2(20.0 + 2.0 * (left + right), 0.0), vec2(7.0, height + 2.0)]
   expect flaws(laid(2.0, repeat, [up, down], degrees)) == ""
 }
+
+// Its half joint is 1 mm, and it runs 100 mm down from 0,0.
+const downward = Miter {
+  corner: 0,
+  start: geometry.origin,
+  heading: vec2(0.0, 1.0),
+  length: 100e6,
+  half_joint: 1e6,
+}
+
+// The ends are in tenths of a millimeter.
+fn edge_between(from: (Int, Int), to: (Int, Int)) -> Edge {
+  Edge {
+    from: Point { x: from.0, y: from.1 }.times(100_000),
+    to: Point { x: to.0, y: to.1 }.times(100_000),
+  }
+}
+
+fn stop_among(edges: [Edge]) -> F64? {
+  stop_of(downward, edges.filter_map(edge => wall_beside(downward, edge)))
+}
+
+test "a miter stops at a speck, whose half joint is too narrow to close it at 2 mm or 2.5" {
+  speck = Edge { from: Point { x: -1000, y: 2_250_000 }, to: Point { x: 1000, y: 2_250_000 } }
+  expect stop_among([speck]) == 2.25e6
+}
+
+type Across = Int where -25 <= it <= 25
+type Along = Int where 30 <= it <= 990
+type Edges = List<((Across, Along), (Across, Along))> where it.size <= 4
+
+// Whether each of 21 spots across the miter is this close to an edge.
+fn is_covered(edges: [Edge], y: F64, distance: F64) -> Bool {
+  List
+    .filled_by(21, i => vec2(downward.half_width_at(y) * F64(i - 10) / 10.0, y))
+    .all(spot => edges.any(edge => edge.distance_to(spot) <= distance))
+}
+
+test "a miter stops at the first place where half joints cover its width" (ends: Edges) {
+  set_time_limit(120s)
+  edges = ends.map(((from, to)) => edge_between(from, to))
+  stop = stop_among(edges)
+  if stop is some(y) { expect is_covered(edges, y, 1e6) }
+
+  // The spots are under 0.1 mm apart, so this leaves nothing bare between them.
+  for step in 3..200 {
+    y = 0.5e6 * F64(step)
+    if y < (stop else downward.length) { expect not is_covered(edges, y, 0.94e6) }
+  }
+}
+
+test "tiles on both sides close a miter together, even from over a half joint away" {
+  (left, right) = (edge_between((-13, 100), (-13, 300)), edge_between((6, 200), (6, 300)))
+  expect stop_among([left]) is none
+  expect stop_among([right]) is none
+  expect stop_among([left, right]) == 20e6
+}
