@@ -4,7 +4,11 @@
 - **How wide may the grout be where joints meet?** The spec refuses a hole wider than the joint, but
   leaves corners to the builder, and even a plain grid is 1.41 joints wide across each crossing. We
   allow a circle of up to 2.7 joints there, and only there. That lets eight 45° points meet (2.61),
-  as in a pinwheel, and refuses ten 36° points (3.24).
+  as in a pinwheel, and refuses ten 36° points (3.24). In front of a sharp point, that place is a
+  long wedge: two joints that meet at 2° take about 30 joints to narrow to one.
+- **Should a small chip in a tile's edge pass?** A square notch that's narrower than the joint does,
+  since its corners' miters cover it. A V-shaped one of the same width may not. We refuse that, as the
+  grout there is wider than the joint.
 
 ## Rules that must always hold
 1. A pattern that passes has no bare floor: every spot is under a tile or a joint.

@@ -69,16 +69,35 @@ or hole, where there are any, so mend those and run it again. Here the dot is 1 
 
 ## What's proved, and what's tested
 
-The check grows each tile by its half joints, folds the results into one cell, cuts them into
-trapezoids on a very fine grid, and searches those.
+The check grows each tile by its half joints, and cuts the results into trapezoids on a very fine
+grid. It folds all their copies into one cell, and searches that. The proofs start at the
+trapezoids, and end at the verdict.
 
 Proved, whenever the code runs to its end:
-- Given the trapezoids, the search finds a bare spot of the grid exactly when there is one, and a
-  spot that's covered twice exactly when there is one.
-- The cell that's searched has the area that the repeat vectors span.
-- The call that prints or saves the drawing is only made after the check has passed.
+- If a pattern passes, no spot of the grid is under two of the trapezoids that its tiles need to
+  themselves, and every spot is under one of those of its tiles and joints. That counts every copy,
+  and a tile's own copies too. It goes spot by spot, so a gap and an overlap can't cancel out.
+- If it passes and has a corner that's judged sharp, every spot is also under one of the trapezoids
+  that reach half of the widest pool from a tile.
+- A pattern that meets those conditions does pass, unless its repeat or a tile's size was refused
+  before the search.
+- The cell that's searched makes exactly the copies that the repeat vectors do, however they're
+  written, and has their area. Repeating a point moves it by whole cells of the grid. Vectors are only
+  said to span no cell if they're parallel, or put a copy within 0.01 mm of the motif.
+- The call that prints or saves the drawing is only made after the check has passed. A rejection
+  exits with 1, even with `--check`.
 
-Only tested: reading the file; growing, folding and cutting the tiles, and so the tolerance and the
-rules for corners; turning the searches into a verdict; naming the tiles at fault; the drawing; and
-that the program always ends without a crash. Tests compare the verdicts with a model that counts
-squares, and plant mistakes in irregular mosaics. Overflow is checked as the program runs.
+Only tested:
+- **That the trapezoids are the right ones.** This is reading the file, growing the tiles, stopping
+  long miters, judging which corners are sharp, and cutting. So the tolerance, the limit on a pool and
+  the other rules for corners and notches are only tested. Tests compare verdicts on plain and
+  concave tiles with models that count squares, and grown outlines with measured distances. They try
+  pools just over and under the limit, put holes in the path of long miters, and plant mistakes in
+  irregular mosaics.
+- **The refusals before the search,** of a repeat that's shorter than the joint, or a tile that's too
+  large for the cell.
+- **The messages,** and so which line and tiles they name.
+- **The drawing.** Each polygon and its color is compared with a plain list of the tiles' copies.
+- That the program always ends without a crash.
+
+Checked as the program runs: overflow, and that a rejection has at least one message.
