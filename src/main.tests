@@ -54,6 +54,14 @@ test "a drawing that can't be made is reported" with scenarios {
   })
 }
 
+test "a pattern on standard input isn't overwritten by its drawing" with scenarios {
+  with_tool(() => {
+    expect run_command("- -o good", input: squares)
+      == CommandResult { exit_code: 2, stderr: "tiles: the drawing would overwrite the pattern\n" }
+    expect read_file("good") == squares
+  })
+}
+
 test "a rejection gives the file and the line" with scenarios {
   with_tool(() => {
     rejected = run_command("bad")
