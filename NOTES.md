@@ -31,4 +31,5 @@
 - `joint`, `grout`, `repeat` and each shape's name may be given once. A line that's missing is
   reported at the file's last line.
 - A flaw recurs in every cell, and is reported where most of its tiles are as the file puts them.
-- `--out` may not name the pattern's own file, and is ignored with `--check`.
+- `--out` may not name the pattern's own file, or any file with exactly the text that was read. It's
+  ignored with `--check`.

@@ -38,13 +38,15 @@ fn main() -> u8 {
 
   passed = floor.check(pattern.parse(source)) catch e { return report_rejection(options.file, e) }
   if options.check { return 0 }
-  write_drawing(passed, options) catch e { io.report(3, "tiles: can't write the drawing: {e}") }
+  write_drawing(passed, source, options) catch e {
+    io.report(3, "tiles: can't write the drawing: {e}")
+  }
 }
 
 // Returns the exit code.
-fn write_drawing(passed: Floor, options: Options) -> u8 {
+fn write_drawing(passed: Floor, source: [u8], options: Options) -> u8 {
   out = options.out?.path()
-  if options.file.path() is some(input) and out is some(output) and io.is_same_file(input, output) {
+  if out is some(output) and holds_pattern(output, options.file, source) {
     return io.report(2, "tiles: the drawing would overwrite the pattern")
   }
 
@@ -52,6 +54,13 @@ fn write_drawing(passed: Floor, options: Options) -> u8 {
   size = Point { x: width, y: options.height?.units else width }
   io.save_or_print(out, add => drawing.draw(passed, size, line => add("{line.xml()}\n")))
   0
+}
+
+// A pattern that came through a pipe or a redirection can only be known by its text.
+fn holds_pattern(output: Path, file: cli.FileOrDash, source: [u8]) -> Bool {
+  if file.path() is some(input) and io.is_same_file(input, output) { return true }
+  stat = io.stat(output) else return false
+  stat.kind is :file and stat.size == source.size and io.read(output) == source
 }
 
 fn report_rejection(file: cli.FileOrDash, rejection: Rejection) -> u8 {
