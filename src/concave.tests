@@ -88,6 +88,45 @@ test "fine teeth don't pass off a 7 mm channel as a 3 mm joint" {
   expect flaws(serrated(0.1, 0.12, 7.0)) == "gap"
 }
 
+type Tenths = Int where 1 <= it <= 8
+type Lean = Int where -2 <= it <= 2
+
+// The miters of square steps reach 1.41 joints, and slightly sharper ones count as square.
+test "no teeth under half a joint long can hide a channel of over 1.5 joints" (
+  pitch: Tenths,
+  depth: Tenths,
+  lean: Lean,
+  degrees: u8,
+) {
+  set_time_limit(120s)
+  channel = each(4.6, 6.0)
+  expect flaws(serrated(F64(pitch) / 10.0, F64(depth) / 10.0, channel, F64(lean) / 2.0, degrees))
+    == "gap"
+}
+
+test "fine teeth pass if their tips are one joint apart" (depth: Tenths, degrees: u8) {
+  set_time_limit(120s)
+  expect flaws(serrated(each(0.1, 0.3), F64(depth) / 10.0, 3.0, degrees: degrees)) == ""
+}
+
+test "a burr doesn't fill a notch that's wider than the joint" (height: Tenths, lean: Lean) {
+  set_time_limit(120s)
+  tip = "{52.0 + F64(lean * height) / 1000.0},{10.0 - F64(height) / 10.0}"
+  foot = each("51.998,10 {tip} 52.002,10", "51.978,10 51.998,9.99 {tip} 52.002,9.99 52.022,10")
+  expect flaws(notched(3.0, "50,0 50,10 {foot} 54,10 54,0")) == "gap"
+}
+
+// Two bands of tiles, which meet along zigzags. Each side of a tooth faces one of its neighbor's.
+test "teeth that interlock keep their miters" (sharpness: Tenths, degrees: u8) {
+  set_time_limit(120s)
+  depth = 4.0 * F64(sharpness)
+  zigzag = List.filled_by(6, i => vec2(4.0 * F64(i), depth * F64(i % 2)))
+  upper = [vec2(-10.0, -20.0), vec2(30.0, -20.0), vec2(30.0, depth)] + zigzag.reversed()
+  lower = zigzag + [vec2(30.0, depth), vec2(30.0, 60.0), vec2(-10.0, 60.0)]
+  tiles = [upper, lower].map(share => inset(share + [vec2(-10.0, 0.0)], 1.5))
+  expect flaws(laid(3.0, [vec2(40.0, 0.0), vec2(0.0, 80.0)], tiles, degrees)) == ""
+}
+
 // The model lays combs on 10 mm graph paper, and counts how often each square of a cell is covered.
 // A comb is a row of columns with different tops and bottoms, such as an L, a T, a U or an S.
 const paper_width = 5
