@@ -24,6 +24,9 @@
   V-shaped chip does, its corners' miters may not meet over its mouth, and that's a gap.
 - A sharp point's miter stops at a tile, or where the grout stays down to one joint wide for a
   quarter of a joint. Until then it's part of the place where joints meet.
+- A point is a tooth if it's sharper than about 84°, and both of its sides end at an inside corner
+  within half a joint, or within that corner's miter. So the grout around a star with such short
+  arms is refused as a gap, even where its neighbors follow its outline.
 - A point sharper than about 0.1° has no miter, so the grout in front of it is refused as a gap.
 - A part of a tile that's thinner than the tolerance can lie on another unnoticed, if the joint is 0.
 - Neighboring corners of a shape have to be over 0.01 mm apart, so don't repeat the first at the end.

@@ -44,7 +44,8 @@ joints have to cover the floor exactly once. There are three ways to fail:
 - **An overlap.** Two tiles lie on each other, or are less than a joint apart.
 - **A gap.** Some floor is under neither a tile nor a joint. At a corner, a tile's half joints carry
   on until they meet in a miter, and the tiles that meet there share that grout. A sharp point's
-  long miter stops where other tiles' half joints close it off.
+  long miter stops where other tiles' half joints close it off. A tooth or a burr, so small that the
+  tile's own half joints bury it, gets half a joint and no miter.
 - **A hole.** So many sharp points meet that their joints form a pool over 2.7 joints across. Eight
   45° points pass. For a finer fan, put a small tile in the middle.
 

@@ -73,14 +73,16 @@ test "a step has to match its neighbor's, even one that's smaller than the joint
     == expected
 }
 
-// A tile that's 20 mm wide with 3 mm joints. Its left and right edges are each 12 teeth, and
-// `channel` is the clear width between their tips and the next tile's.
+// A tile that's 20 mm wide with 3 mm joints. Its left and right edges are all teeth, and long
+// enough to reach from one crossing of joints to the next. `channel` is the clear width between
+// their tips and the next tile's.
 fn serrated(pitch: F64, depth: F64, channel: F64, lean: F64 = 0.0, degrees: u8 = 0) -> Text {
-  left = List.filled_by(25, i => vec2(depth * F64(i % 2), pitch * F64(i) / 2.0))
+  teeth = geometry.whole(6.0 / pitch)
+  left = List.filled_by(2 * teeth + 1, i => vec2(depth * F64(i % 2), pitch * F64(i) / 2.0))
   right = left.map(at => vec2(20.0 - at.x, at.y))
   corners = (right + left.reversed()).map(at => vec2(at.x, at.y + lean * at.x))
   width = 20.0 + channel
-  repeat = [vec2(width, lean * width), vec2(0.0, 12.0 * pitch + 3.0 * lean.hypot(1.0))]
+  repeat = [vec2(width, lean * width), vec2(0.0, F64(teeth) * pitch + 3.0 * lean.hypot(1.0))]
   laid(3.0, repeat, [corners], degrees)
 }
 

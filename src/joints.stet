@@ -20,6 +20,9 @@ const arc_step = pi / 8.0
 // from a corner of about 0.1°, is rounded off instead.
 const longest_miter = 1000.0
 
+// A corner counts as square up to a miter of this many half joints. A true square's is 1.41.
+const square_miter = 1.5
+
 // How long a tile's miters may be, by their corners' indexes. The others run their whole length.
 pub type Stops = Map<Size, F64>
 
@@ -64,6 +67,40 @@ pub fn long_miters(corners: [Point], joint: Int) -> List<Miter> {
     length: half_joint * bend.miter_ratio(),
     half_joint,
   })
+}
+
+// A tooth is a point that's sharper than square, and so small that the half joints of the edges
+// beside it cover both of its sides. A row of their miters would fill a channel of any length, so
+// a tooth's grout ends half a joint from its tip.
+pub fn stops_at_teeth(corners: [Point], joint: Int) -> Stops {
+  half_joint = F64(joint) / 2.0 + margin
+  all = bends(corners)
+  var stops = Stops()
+  for bend in all {
+    if bend.turn() > 0.0
+        and bend.miter_ratio() > square_miter
+        and [1, -1].all(step => is_side_buried(all, bend.corner, step, half_joint)) {
+      stops[bend.corner] = half_joint
+    }
+  }
+
+  stops
+}
+
+// Follows one side of a point, forward or backward, until it has turned by 45°. It's buried if that
+// turn is an inside corner, and the half joint from beyond it reaches the point.
+fn is_side_buried(all: [Bend], corner: Size, step: Int, half_joint: F64) -> Bool {
+  var length = 0.0, turned = 0.0
+  for count in 1..all.size {
+    bend = all[(corner + step * count).floor_mod(all.size)]
+    length += (if step > 0 { bend.before } else { bend.after }).length()
+    turned += bend.turn()
+    if turned.abs() >= pi / 4.0 {
+      return turned < 0.0 and length < half_joint * max(1.0, (-bend.turn() / 2.0).tan())
+    }
+  }
+
+  false
 }
 
 type CornerStyle = round | mitered(Stops)

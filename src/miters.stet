@@ -10,11 +10,13 @@ import ./pattern { Pattern }
 // An edge as a miter sees it, with y along the miter's middle, and x across it.
 type Wall { from: Vector, to: Vector }
 
-// Returns the stops of each tile.
+// Returns the stops of each tile, including those at its teeth.
 pub fn stops(pattern: Pattern, cell: Cell) -> List<Stops> {
+  var found = pattern.tiles.map(tile => joints.stops_at_teeth(tile.corners, pattern.joint))
   var owners = List<Size>(), miters = List<Miter>()
   for index, tile in pattern.tiles {
     for miter in joints.long_miters(tile.corners, pattern.joint) {
+      if found[index].has(miter.corner) { continue }
       owners.push(index)
       miters.push(miter)
     }
@@ -25,7 +27,6 @@ pub fn stops(pattern: Pattern, cell: Cell) -> List<Stops> {
     if wall_beside(miters[index], edge) is some(wall) { walls[index].push(wall) }
   })
 
-  var found = List.filled(pattern.tiles.size, Stops())
   for index, miter in miters {
     if stop_of(miter, walls[index]) is some(length) { found[owners[index]][miter.corner] = length }
   }
