@@ -71,6 +71,32 @@ test "a missing tile is pointed out by the tiles around it" {
   ]
 }
 
+// Four rows of four bricks on a 50 by 30 mm pitch, each smaller than it should be by `hairline`.
+fn bricks(joint: F64, stagger: F64, hairline: F64) -> List<List<Vector>> {
+  List.filled_by(16, i => {
+    place = vec2(50.0 * F64(i % 4) + stagger * F64(i / 4 % 2), 30.0 * F64(i / 4))
+    share = [vec2(0.0, 0.0), vec2(50.0, 0.0), vec2(50.0, 30.0), vec2(0.0, 30.0)]
+    inset(share.map(corner => place + corner), (joint + hairline) / 2.0)
+  })
+}
+
+const brick_repeat = [vec2(200.0, 0.0), vec2(0.0, 120.0)]
+
+test "a gap is blamed on its own tiles, though a hairline leads away from it" {
+  var tiles = bricks(3.0, 25.0, 0.008)
+  for corner in [2, 3] { tiles[6][corner].y -= 1.0 }
+  expect complaints(laid(3.0, brick_repeat, tiles, 0)) is [only]
+    and only.contains("about 1.008 mm of bare floor")
+    and only.contains("t6 (line 16)")
+}
+
+test "a gap on the diagonal is measured across, and not along" {
+  var tiles = bricks(1.0, 25.0, 0.0)
+  for corner in [2, 3] { tiles[1][corner].y -= 1.0 }
+  expect complaints(laid(1.0, brick_repeat, tiles, 45)) is [only]
+    and only.contains("about 1 mm of bare floor")
+}
+
 test "concave tiles interlock, even by steps smaller than the joint" {
   outline = each(
     "0,0 50,0 50,30 100,30 100,130 53,130 53,100 0,100",
