@@ -97,6 +97,58 @@ test "a gap on the diagonal is measured across, and not along" {
     and only.contains("about 1 mm of bare floor")
 }
 
+// How far apart two upright rectangles come on the brick floor, counting all their copies.
+fn brick_distance(first: [Vector], second: [Vector]) -> F64 {
+  apart = (first[0] + first[2] - second[0] - second[2]).scale(0.5)
+  reach = (first[2] - first[0] + second[2] - second[0]).scale(0.5)
+  max(
+    (apart.x - 200.0 * (apart.x / 200.0).round()).abs() - reach.x.abs(),
+    (apart.y - 120.0 * (apart.y / 120.0).round()).abs() - reach.y.abs(),
+  )
+}
+
+fn number_after(text: Str, label: Str) -> F64 {
+  rest = text.cut_text(label).1 else panic("the message has that word")
+  rest.split_in(ascii_set(" ,:")).first()?.to_float() else panic("a number follows it")
+}
+
+type Brick = Int where 0 <= it < 16
+type Corner = Int where 0 <= it < 4
+type Micrometers = Int where -10 <= it <= 10
+
+test "a gap's place, width and tiles are its own, whatever rounding has left elsewhere" (
+  culprit: Brick,
+  side: Corner,
+  hairline: Micrometers,
+  is_staggered: Bool,
+  has_joint: Bool,
+  is_deep: Bool,
+  any_turn: u8,
+) {
+  set_time_limit(120s)
+  (joint, depth) = (if has_joint { 3.0 } else { 0.0 }, if is_deep { 2.0 } else { 0.05 })
+  (stagger, degrees) = (if is_staggered { 25.0 } else { 0.0 }, each(0, 45, any_turn))
+  shares = bricks(0.0, stagger, 0.0)
+  (from, to) = (shares[culprit][side], shares[culprit][(side + 1) % 4])
+  along = (to - from).normalize_or_zero()
+  inward = vec2(-along.y, along.x).scale(depth)
+  bare = [from, to, to + inward, from + inward]
+
+  var tiles = bricks(joint, stagger, F64(hairline) / 1000.0)
+  for corner in [side, (side + 1) % 4] { tiles[culprit][corner] += inward }
+  messages = complaints(laid(joint, brick_repeat, tiles, degrees))
+  expect messages.size == 1
+  found = messages[0]
+
+  named = List.filled_by(16, i => i).filter(i => found.contains("t{i} (line {2 * i + 4}"))
+  expect named.has(culprit) and named.all(i => brick_distance(shares[i], bare) < 0.01)
+  expect (number_after(found, "about ") - depth - F64(hairline) / 1000.0).abs() < 0.0015
+
+  place = vec2(number_after(found, "near "), number_after(found, ","))
+  spot = geometry.rotated(place, -F64(degrees).to_radians())
+  expect brick_distance([spot; 4], bare) < 0.01
+}
+
 test "concave tiles interlock, even by steps smaller than the joint" {
   outline = each(
     "0,0 50,0 50,30 100,30 100,130 53,130 53,100 0,100",
