@@ -30,18 +30,20 @@ pub fn overlap(pattern: Pattern, cell: Cell, spot: Point) -> Problem {
 
 pub fn gap(pattern: Pattern, cell: Cell, stops: [Stops], spot: Point) -> Problem {
   nearby = nearest_first(pattern, cell, spot)
+
+  // These are the outlines that were searched, so no hairline within the tolerance leads out of the
+  // gap. The 6 nm less keeps rounding from putting the spot behind one of them.
   walls = walls_of(nearby, placed => {
-    joints.center_line(placed.corners(pattern), pattern.joint, stops[placed.tile])
+    joints.grouted(placed.corners(pattern), pattern.joint - 6, stops[placed.tile])
   })
 
   middle = centered(walls, spot)
-  closest = walls.min_by(wall => wall.edge.distance_to(middle)) else panic("a pattern has a tile")
-  size = match chord(walls, middle, closest.edge.nearest_point(middle) - middle) {
-    some((from, to)) => "about {millimeters((to - from).length())} of "
+  size = match width_at(walls, middle) {
+    some(width) => "about {millimeters(width + F64(lengths.tolerance))} of "
     none => ""
   }
 
-  around = [closest.owner] + seen_from(walls, middle)
+  around = [closest_wall(walls, middle).owner] + seen_from(walls, middle)
   accuse(pattern, around, Point.nearest_to(middle), "gap", names => {
     "the {lengths.show(pattern.joint)} mm joint leaves {size}bare floor beside {names}"
   })
@@ -112,19 +114,43 @@ fn chord(walls: [Wall], spot: Vector, heading: Vector) -> (Vector, Vector)? {
   (from, to)
 }
 
+// The closest wall may be the end of a long gap, so this measures at right angles to it as well.
+fn width_at(walls: [Wall], spot: Vector) -> F64? {
+  across = way_out(walls, spot)
+  [across, across.perpendicular()]
+    .filter_map(heading => chord(walls, spot, heading))
+    .map(((from, to)) => (to - from).length())
+    .min()
+}
+
 // The search may have stopped in a corner of a hole, where it looks smaller than it is.
 fn centered(walls: [Wall], spot: Point) -> Vector {
   var middle = spot.vector()
   for heading in [vec2(1.0, 0.0), vec2(0.0, 1.0), vec2(1.0, 0.0)] {
-    if chord(walls, middle, heading) is some((from, to)) { middle = from.mix(to, 0.5) }
+    middle = halfway(walls, middle, heading)
   }
 
+  // Those steps miss in a slanted gap. These back away from the closest wall, and it may take
+  // several to get out of a bend.
+  for _ in 0..4 { middle = halfway(walls, middle, way_out(walls, middle)) }
   middle
 }
 
-fn room_around(walls: [Wall], spot: Vector) -> F64 {
-  walls.map(wall => wall.edge.distance_to(spot)).min() else panic("a pattern has a tile")
+fn halfway(walls: [Wall], spot: Vector, heading: Vector) -> Vector {
+  (from, to) = chord(walls, spot, heading) else return spot
+  from.mix(to, 0.5)
 }
+
+fn closest_wall(walls: [Wall], spot: Vector) -> Wall {
+  walls.min_by(wall => wall.edge.distance_to(spot)) else panic("a pattern has a tile")
+}
+
+// The step from a spot to the closest wall.
+fn way_out(walls: [Wall], spot: Vector) -> Vector {
+  closest_wall(walls, spot).edge.nearest_point(spot) - spot
+}
+
+fn room_around(walls: [Wall], spot: Vector) -> F64 { way_out(walls, spot).length() }
 
 fn seen_from(walls: [Wall], spot: Vector) -> List<Placed> {
   // The half step keeps a ray from slipping along the seam between two tiles.

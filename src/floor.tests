@@ -97,13 +97,21 @@ test "a gap on the diagonal is measured across, and not along" {
     and only.contains("about 1 mm of bare floor")
 }
 
+test "a gap that turns a corner is measured across one of its arms" (degrees: u8) {
+  set_time_limit(120s)
+  var tiles = bricks(0.0, 0.0, 0.0)
+  tiles[0][1] += vec2(-0.05, 0.05)
+  expect complaints(laid(0.0, brick_repeat, tiles, each(36, degrees))) is [only]
+    and 0.01 <= number_after(only, "about ") <= 0.071
+}
+
 // How far apart two upright rectangles come on the brick floor, counting all their copies.
 fn brick_distance(first: [Vector], second: [Vector]) -> F64 {
   apart = (first[0] + first[2] - second[0] - second[2]).scale(0.5)
-  reach = (first[2] - first[0] + second[2] - second[0]).scale(0.5)
+  reach = ((first[2] - first[0]).abs() + (second[2] - second[0]).abs()).scale(0.5)
   max(
-    (apart.x - 200.0 * (apart.x / 200.0).round()).abs() - reach.x.abs(),
-    (apart.y - 120.0 * (apart.y / 120.0).round()).abs() - reach.y.abs(),
+    (apart.x - 200.0 * (apart.x / 200.0).round()).abs() - reach.x,
+    (apart.y - 120.0 * (apart.y / 120.0).round()).abs() - reach.y,
   )
 }
 

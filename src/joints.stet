@@ -44,11 +44,6 @@ pub fn grouted(corners: [Point], joint: Int, stops: Stops) -> List<Point> {
   grow(corners, F64(joint) / 2.0 + margin, :mitered(stops))
 }
 
-// The same with no tolerance, for measuring a gap.
-pub fn center_line(corners: [Point], joint: Int, stops: Stops) -> List<Point> {
-  grow(corners, F64(joint) / 2.0, :mitered(stops))
-}
-
 // The floor within half the widest pool of a tile. A spot outside all of these is the center of a
 // pool that's too wide.
 pub fn surroundings(corners: [Point], joint: Int) -> List<Point> {

@@ -10,7 +10,7 @@ const joint_width = 2 * lengths.millimeter
 
 test "half joints meet in miters, at outside and inside corners" {
   ell = polygon([(0, 0), (20, 0), (20, 10), (10, 10), (10, 20), (0, 20)])
-  expect center_line(ell, joint_width, Stops())
+  expect grow(ell, F64(joint_width) / 2.0, :mitered(Stops()))
     == polygon([(-1, -1), (21, -1), (21, 11), (11, 11), (11, 21), (-1, 21)])
 }
 
