@@ -106,9 +106,15 @@ test "no teeth under half a joint long can hide a channel of over 1.5 joints" (
     == "gap"
 }
 
-test "fine teeth pass if their tips are one joint apart" (depth: Tenths, degrees: u8) {
+type FinePitch = Int where 1 <= it <= 3
+
+test "fine teeth pass if their tips are one joint apart" (
+  pitch: FinePitch,
+  depth: Tenths,
+  degrees: u8,
+) {
   set_time_limit(120s)
-  expect flaws(serrated(each(0.1, 0.3), F64(depth) / 10.0, 3.0, degrees: degrees)) == ""
+  expect flaws(serrated(F64(pitch) / 10.0, F64(depth) / 10.0, 3.0, degrees: degrees)) == ""
 }
 
 test "a burr doesn't fill a notch that's wider than the joint" (height: Tenths, lean: Lean) {
