@@ -61,6 +61,16 @@ test "all bad lines are reported, but a bad shape's tiles aren't blamed" {
     == ["1: the joint can't be negative", "4: the corner 0,10 is given twice"]
 }
 
+test "a shape with too few corners doesn't get its tiles blamed" {
+  expect complaints(sample.replace(" 20,0", "")) == ["4: expected `shape NAME X,Y X,Y X,Y ...`"]
+}
+
+test "a line that isn't UTF-8 isn't also said to be missing" {
+  (before, after) = sample.cut_text("a comment")
+  expect complaints(concat([before.bytes, [0xb1], (after else "").bytes]))
+    == ["1: the line isn't UTF-8 text"]
+}
+
 test "an empty file lacks three lines" {
   expect complaints("") == [
     "1: the file ends with no `joint WIDTH` line",
