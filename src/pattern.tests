@@ -71,6 +71,19 @@ test "a line that isn't UTF-8 isn't also said to be missing" {
     == ["1: the line isn't UTF-8 text"]
 }
 
+test "however a line goes on after its keyword and name, no other line is blamed" (
+  words_kept: u8,
+  tail: List<u8>,
+) {
+  (line, opening_words) = each((1, 1), (2, 1), (4, 2), (5, 1))
+  var lines = sample.lines().map(text => copy text.bytes)
+  words = sample.lines()[line - 1].words().list()
+  kept = words.first_items(opening_words + Int(words_kept) % words.size)
+  lines[line - 1] = concat([kept.join(" "), " ", tail.filter(byte => byte != '\n')])
+  found = complaints(lines.join("\n"))
+  expect found.size <= 1 and found.all(complaint => complaint.starts_with("{line}: "))
+}
+
 test "an empty file lacks three lines" {
   expect complaints("") == [
     "1: the file ends with no `joint WIDTH` line",
