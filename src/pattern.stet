@@ -63,7 +63,14 @@ pub fn parse(source: [u8]) -> Pattern {
 }
 
 fn Draft.read_line(edit self, line: Int, bytes: [u8]) {
-  text = bytes.utf8() else fail BadLine { message: "the line isn't UTF-8 text" }
+  if bytes.utf8() is some(text) { return @read_text(line, text) }
+
+  // Its keyword and name still count as given, so that other lines aren't blamed for lacking them.
+  @read_text(line, bytes.utf8_lossy()) catch _ {}
+  fail BadLine { message: "the line isn't UTF-8 text" }
+}
+
+fn Draft.read_text(edit self, line: Int, text: Str) {
   words = text.cut_text("//").0.words().list()
   first = words.first() else return
   keyword = Keyword.from_name(first) else fail BadLine {
@@ -79,7 +86,7 @@ fn Draft.read_line(edit self, line: Int, bytes: [u8]) {
     ["joint", width] => @joint = parse_joint(width)
     ["grout", color] => @grout = parse_color(color)
     ["repeat", a, b] => @repeat = Repeat { line, first: parse_point(a), second: parse_point(b) }
-    ["shape", name, _, _, _, ..] => @add_shape(line, name, words[2..])
+    ["shape", name, ..] => @add_shape(line, name, words[2..])
     ["tile", name, "at", place, "color", color] => {
       @add_tile(line, name, parse_point(place), 0.0, parse_color(color))
     }
@@ -108,6 +115,7 @@ fn Draft.add_tile(edit self, line: Int, name: Str, place: Point, turn: F64, colo
 }
 
 fn parse_outline(words: [Str]) -> List<Point> {
+  if words.size < 3 { fail BadLine { message: "expected `{Keyword.shape.usage}`" } }
   corners = words.map(word => parse_point(word))
   for edge in geometry.edges(corners) {
     if edge.length() <= F64(lengths.tolerance) {
