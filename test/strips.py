@@ -6,7 +6,7 @@ import os
 import subprocess
 
 LENGTH = 1_000_000  # The longest side that's allowed.
-SECONDS = 30  # Each takes under a second.
+SECONDS = 10  # Each takes about a tenth of a second.
 
 
 def check_strip(degrees, pitch, width, height):
@@ -24,3 +24,7 @@ def check_strip(degrees, pitch, width, height):
 
 
 check_strip(45, 10 + 10j, LENGTH, 1)
+for degrees in range(0, 180, 15):
+    for pitch in (20 + 20j, 10 + 40j):
+        check_strip(degrees, pitch, LENGTH, 1)
+        check_strip(degrees, pitch, 1, LENGTH)
