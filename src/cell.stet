@@ -142,6 +142,33 @@ pub fn Cell.each_shift_onto<E>(self, region: [Point], polygon: [Point], visit: f
   }
 }
 
+// Visits just the shifts that are within the bounds, a row of cells at a time. Thin bounds that run
+// across the rows have only a few in each.
+pub fn Cell.each_shift_within<E>(self, bounds: Bounds, visit: fn(Point) fails E) {
+  indexes = @indexes_under(bounds.corners())
+  for y in indexes.low.y..=indexes.high.y {
+    from_row = bounds.shifted(@long.times(-y))
+    by_x = narrowed((indexes.low.x, indexes.high.x), @short.x, from_row.low.x, from_row.high.x)
+    (first, last) = narrowed(by_x, @short.y, from_row.low.y, from_row.high.y)
+    for x in first..=last { visit(@shift_to(Point { x, y })) }
+  }
+}
+
+// Of the first to the last count of steps, those that end from `low` to `high`.
+fn narrowed(counts: (Int, Int), step: Int, low: Int, high: Int) -> (Int, Int) {
+  claim every count: Int {
+    (result.0 <= count <= result.1)
+      == (counts.0 <= count <= counts.1 and low <= count * step <= high)
+  }
+
+  if step == 0 {
+    return if low <= 0 <= high { counts } else { (1, 0) }
+  }
+
+  (stride, near, far) = if step > 0 { (step, low, high) } else { (-step, -high, -low) }
+  (max(counts.0, near.ceil_div(stride)), min(counts.1, far.floor_div(stride)))
+}
+
 // Finds a flaw in the floor that's made of all copies of the outlines.
 pub fn Cell.find(self, flaw: coverage.Flaw, outlines: [List<Point>]) -> Point? {
   claim (result is none) == folding.is_free_of(flaw, @pieces_of(outlines))

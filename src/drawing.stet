@@ -26,12 +26,12 @@ pub fn draw<E>(floor: Floor, size: Point, write_line: fn(Html) fails E) {
     <rect width="{show(size.x)}" height="{show(size.y)}" fill="{hex(floor.pattern.grout)}"/>
     """)
 
-  patch = Bounds { low: origin, high: size }
-  region = patch.corners()
   for tile in floor.pattern.tiles {
-    floor.cell.each_shift_onto(region, tile.corners, shift => {
-      corners = geometry.shifted(tile.corners, shift)
-      if Bounds.around(corners).meets(patch) { write_line(polygon(corners, tile.color)) }
+    // These are the shifts that bring the tile's bounds onto the patch.
+    bounds = Bounds.around(tile.corners)
+    shifts = Bounds { low: origin.minus(bounds.high), high: size.minus(bounds.low) }
+    floor.cell.each_shift_within(shifts, shift => {
+      write_line(polygon(geometry.shifted(tile.corners, shift), tile.color))
     })
   }
 
