@@ -6,6 +6,16 @@
   allow a circle of up to 2.7 joints there, and only there. That lets eight 45° points meet (2.61),
   as in a pinwheel, and refuses ten 36° points (3.24). In front of a sharp point, that place is a
   long wedge: two joints that meet at 2° take about 30 joints to narrow to one.
+- **Should a miter count as grout where the tiles around it don't follow it?** It does, and these
+  pass, though rule 4 could be read to forbid them. Without long miters, sharp points that do fit
+  would be refused.
+  - With a 2 mm joint, a straight slot 3 mm wide and 43 mm long, in front of a 1° point.
+  - With a 3 mm joint, a clear channel of any length between two rows of corners. It can be 4.1 mm
+    wide between fine square steps, and 5.9 mm between 30° zigzags whose sides are 6 mm long.
+- **Should a point sharper than about 0.1° pass if it fits?** With a joint it's refused, against
+  rule 5. Its miter would be over 500 joints long, and could hide a slot of that length.
+- **Should a tile with eased corners pass?** It doesn't: taking 0.02 mm off a square's corner cuts
+  its miter short, and leaves a gap at the crossing. The designer has to write the corner sharp.
 - **Should a small chip in a tile's edge pass?** A square notch that's narrower than the joint does,
   since its corners' miters cover it. A V-shaped one of the same width may not. We refuse that, as the
   grout there is wider than the joint.
@@ -27,7 +37,6 @@
 - A point is a tooth if it's sharper than about 84°, and both of its sides end at an inside corner
   within half a joint, or within that corner's miter. So the grout around a star with such short
   arms is refused as a gap, even where its neighbors follow its outline.
-- A point sharper than about 0.1° has no miter, so the grout in front of it is refused as a gap.
 - A part of a tile that's thinner than the tolerance can lie on another unnoticed, if the joint is 0.
 - Neighboring corners of a shape have to be over 0.01 mm apart, so don't repeat the first at the end.
 - A turn is from -360 to 360 degrees.

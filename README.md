@@ -50,7 +50,8 @@ joints have to cover the floor exactly once. There are three ways to fail:
   45° points pass. For a finer fan, put a small tile in the middle.
 
 A gap or an overlap up to 0.01 mm wide is put down to rounding, so write slanted shapes to three
-decimal places. The tolerance is a width at each spot, and areas are never added up. Distances
+decimal places. Use six for a sliver, or for a sharp point with a very short side, since a long miter
+magnifies the error. The tolerance is a width at each spot, and areas are never added up. Distances
 around a corner may be off by a further 2%.
 
 A rejection lists every line that can't be read. If they all can, it gives one overlap and one gap
@@ -90,15 +91,16 @@ Proved, whenever the code runs to its end:
 
 Only tested:
 - **That the trapezoids are the right ones.** This is reading the file, growing the tiles, stopping
-  long miters, judging which corners are sharp, and cutting. So the tolerance, the limit on a pool and
-  the other rules for corners and notches are only tested. Tests compare verdicts on plain and
-  concave tiles with models that count squares, and grown outlines with measured distances. They try
-  pools just over and under the limit, put holes in the path of long miters, and plant mistakes in
-  irregular mosaics.
+  long miters, judging which corners are sharp or are teeth, and cutting. So the tolerance, the limit
+  on a pool and the other rules for corners and notches are only tested. Tests compare verdicts on
+  plain and concave tiles with models that count squares, and grown outlines with measured distances.
+  They try pools just over and under the limit, put holes in the path of long miters and between rows
+  of teeth, and plant mistakes in irregular mosaics.
 - **The refusals before the search,** of a repeat that's shorter than the joint, or a tile that's too
   large for the cell.
 - **The messages,** and so which line and tiles they name.
 - **The drawing.** Each polygon and its color is compared with a plain list of the tiles' copies.
+- **That the drawing is never saved over the pattern.**
 - That the program always ends without a crash.
 
 Checked as the program runs: overflow, and that a rejection has at least one message.
