@@ -9,11 +9,14 @@
 - **Should a miter count as grout where the tiles around it don't follow it?** It does, and these
   pass, though rule 4 could be read to forbid them. Without long miters, sharp points that do fit
   would be refused.
-  - With a 2 mm joint, a straight slot 3 mm wide and 43 mm long, in front of a 1° point.
+  - With a 2 mm joint, a straight slot 3 mm wide and 43 mm long, in front of a 1° point. A brief
+    pinch to one joint wide between the two may or may not stop the miter, by where it falls.
   - With a 3 mm joint, a clear channel of any length between two rows of corners. It can be 4.1 mm
     wide between fine square steps, and 5.9 mm between 30° zigzags whose sides are 6 mm long.
 - **Should a point sharper than about 0.1° pass if it fits?** With a joint it's refused, against
   rule 5. Its miter would be over 500 joints long, and could hide a slot of that length.
+- **Should a tooth keep its miter if its neighbors follow it?** It doesn't, so a 2.6 mm star in a
+  2 mm joint is refused, against rule 5. With miters, a rough edge could hide a channel 2.5 joints wide.
 - **Should a tile with eased corners pass?** It doesn't: taking 0.02 mm off a square's corner cuts
   its miter short, and leaves a gap at the crossing. The designer has to write the corner sharp.
 - **Should a small chip in a tile's edge pass?** A square notch that's narrower than the joint does,
@@ -35,8 +38,7 @@
 - A sharp point's miter stops at a tile, or where the grout stays down to one joint wide for a
   quarter of a joint. Until then it's part of the place where joints meet.
 - A point is a tooth if it's sharper than about 84°, and both of its sides end at an inside corner
-  within half a joint, or within that corner's miter. So the grout around a star with such short
-  arms is refused as a gap, even where its neighbors follow its outline.
+  within half a joint, or within that corner's miter.
 - A part of a tile that's thinner than the tolerance can lie on another unnoticed, if the joint is 0.
 - Neighboring corners of a shape have to be over 0.01 mm apart, so don't repeat the first at the end.
 - A turn is from -360 to 360 degrees.
