@@ -1,5 +1,6 @@
 // Rows of points, judged by the whole check.
-import ./helpers { flaws }
+import vectors { vec2 }
+import ./helpers { flaws, inset, laid }
 
 // In each of these, the tile's bottom edge follows its top edge at exactly one joint.
 const short_zigzag =
@@ -44,4 +45,34 @@ test "a row of points doesn't pass off a wide channel as a joint" {
 
 test "points that face their neighbor's sides keep their miters, and so does a single step" {
   expect flaws(each(long_zigzag, large_steps, one_step)) == ""
+}
+
+// Two bands of tiles, which follow each other along a zigzag of points that are `angle` across. Its
+// first and last sides are long.
+fn interlocked(joint: F64, angle: F64, side: F64, degrees: u8) -> Text {
+  down = vec2((angle / 2.0).sin(), (angle / 2.0).cos())
+  zigzag = List.filled_by(7, i => vec2(side * down.x * F64(i), -side * down.y * F64(i % 2)))
+  flank = side + 2.0 * joint / down.y + 2.0 * joint / down.x
+  (first, last) = (down.scale(-flank), zigzag[6] + vec2(down.x, -down.y).scale(flank))
+  (left, right, end) = (first.x - 3.0 * joint, last.x + 3.0 * joint, flank + 3.0 * joint)
+  seam = [vec2(left, first.y), first] + zigzag + [last, vec2(right, first.y)]
+  upper = [vec2(left, -end), vec2(right, -end)] + seam.reversed()
+  lower = seam + [vec2(right, end), vec2(left, end)]
+  tiles = [upper, lower].map(share => inset(share, joint / 2.0))
+  laid(joint, [vec2(right - left, 0.0), vec2(0.0, 2.0 * end)], tiles, degrees)
+}
+
+type PointAngle = Int where 5 <= it <= 170
+type Percent = Int where 5 <= it <= 97
+
+test "points of any angle lose their miters just when their sides are too short to face others" (
+  point: PointAngle,
+  too_short: Percent,
+  degrees: u8,
+) {
+  set_time_limit(120s)
+  (joint, angle) = (10.0, F64(point).to_radians())
+  (percent, expected) = each((too_short, "gap"), (100, ""), (100 + too_short, ""))
+  side = joint / (angle / 2.0).tan() * F64(percent) / 100.0
+  expect flaws(interlocked(joint, angle, side, degrees)) == expected
 }
