@@ -21,6 +21,9 @@ pub fn Point.dot(self, other: Point) -> i128 { i128(@x) * other.x + i128(@y) * o
 // This is positive if `other` is clockwise from this one.
 pub fn Point.cross(self, other: Point) -> i128 { i128(@x) * other.y - i128(@y) * other.x }
 
+// In radians, from -pi to pi, with the sign of `cross`.
+pub fn Point.angle_to(self, other: Point) -> F64 { F64(@cross(other)).atan2(F64(@dot(other))) }
+
 pub fn Point.vector(self) -> Vector { vec2(F64(@x), F64(@y)) }
 
 pub fn Point.nearest_to(vector: Vector) -> Point {

@@ -5,6 +5,8 @@ import vectors { vec2 }
 import ./geometry { Edge, Point, Vector }
 import ./lengths
 
+part teeth
+
 // Where joints meet they form a pool, which may be this many joints across. That's just enough for
 // eight 45° points to meet.
 pub const widest_pool = 2.7
@@ -19,9 +21,6 @@ const arc_step = pi / 8.0
 // A miter grows without bound as a corner sharpens. One that's over this many half joints long,
 // from a corner of about 0.1°, is rounded off instead.
 const longest_miter = 1000.0
-
-// A corner counts as square up to a miter of this many half joints. A true square's is 1.41.
-const square_miter = 1.5
 
 // How long a tile's miters may be, by their corners' indexes. The others run their whole length.
 pub type Stops = Map<Size, F64>
@@ -57,45 +56,23 @@ pub fn long_miters(corners: [Point], joint: Int) -> List<Miter> {
   half_joint = F64(joint) / 2.0 + margin
   bends(corners).filter(bend => bend.is_sharp() and bend.can_miter()).map(bend => Miter {
     corner: bend.corner,
-    start: bend.after.from,
+    start: bend.place(),
     heading: geometry.rotated(outward(bend.before, 1.0), bend.turn() / 2.0),
     length: half_joint * bend.miter_ratio(),
     half_joint,
   })
 }
 
-// A tooth is a point that's sharper than square, and so small that the half joints of the edges
-// beside it cover both of its sides. A row of their miters would fill a channel of any length, so
-// a tooth's grout ends half a joint from its tip.
+// A row of teeth's miters would fill a channel of any length, so a tooth's grout ends half a joint
+// from its tip.
 pub fn stops_at_teeth(corners: [Point], joint: Int) -> Stops {
-  half_joint = F64(joint) / 2.0 + margin
   all = bends(corners)
   var stops = Stops()
   for bend in all {
-    if bend.turn() > 0.0
-        and bend.miter_ratio() > square_miter
-        and [1, -1].all(step => is_side_buried(all, bend.corner, step, half_joint)) {
-      stops[bend.corner] = half_joint
-    }
+    if is_tooth(all, bend, joint) { stops[bend.corner] = F64(joint) / 2.0 + margin }
   }
 
   stops
-}
-
-// Follows one side of a point, forward or backward, until it has turned by 45°. It's buried if that
-// turn is an inside corner, and the half joint from beyond it reaches the point.
-fn is_side_buried(all: [Bend], corner: Size, step: Int, half_joint: F64) -> Bool {
-  var length = 0.0, turned = 0.0
-  for count in 1..all.size {
-    bend = all[(corner + step * count).floor_mod(all.size)]
-    length += (if step > 0 { bend.before } else { bend.after }).length()
-    turned += bend.turn()
-    if turned.abs() >= pi / 4.0 {
-      return turned < 0.0 and length < half_joint * max(1.0, (-bend.turn() / 2.0).tan())
-    }
-  }
-
-  false
 }
 
 type CornerStyle = round | mitered(Stops)
@@ -112,10 +89,9 @@ fn bends(corners: [Point]) -> List<Bend> {
 }
 
 // In radians, which are negative at an inside corner.
-fn Bend.turn(self) -> F64 {
-  (before, after) = (@before.direction(), @after.direction())
-  F64(before.cross(after)).atan2(F64(before.dot(after)))
-}
+fn Bend.turn(self) -> F64 { @before.direction().angle_to(@after.direction()) }
+
+fn Bend.place(self) -> Point { @after.from }
 
 // How far the corner moves when both of its edges move out by 1.
 fn Bend.miter_ratio(self) -> F64 { 1.0 / (@turn() / 2.0).cos() }
@@ -135,7 +111,7 @@ fn outward(edge: Edge, distance: F64) -> Vector {
 // result goes clockwise around, since it may cross itself.
 fn grow(corners: [Point], distance: F64, style: CornerStyle) -> List<Point> {
   bends(corners).flat_map(bend => {
-    bend.offsets(distance, style).map(offset => bend.after.from.plus(Point.nearest_to(offset)))
+    bend.offsets(distance, style).map(offset => bend.place().plus(Point.nearest_to(offset)))
   })
 }
 
