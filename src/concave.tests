@@ -75,10 +75,20 @@ test "a step has to match its neighbor's, even one that's smaller than the joint
 
 // A tile that's 20 mm wide with 3 mm joints. Its left and right edges are all teeth, and long
 // enough to reach from one crossing of joints to the next. `channel` is the clear width between
-// their tips and the next tile's.
-fn serrated(pitch: F64, depth: F64, channel: F64, lean: F64 = 0.0, degrees: u8 = 0) -> Text {
+// their tips and the next tile's. A `rake` of 1 or -1 would put each tip level with its foot.
+fn serrated(
+  pitch: F64,
+  depth: F64,
+  channel: F64,
+  lean: F64 = 0.0,
+  degrees: u8 = 0,
+  rake: F64 = 0.0,
+) -> Text {
   teeth = geometry.whole(6.0 / pitch)
-  left = List.filled_by(2 * teeth + 1, i => vec2(depth * F64(i % 2), pitch * F64(i) / 2.0))
+  left = List.filled_by(2 * teeth + 1, i => {
+    vec2(depth * F64(i % 2), pitch * (F64(i) + rake * F64(i % 2)) / 2.0)
+  })
+
   right = left.map(at => vec2(20.0 - at.x, at.y))
   corners = (right + left.reversed()).map(at => vec2(at.x, at.y + lean * at.x))
   width = 20.0 + channel
@@ -88,6 +98,10 @@ fn serrated(pitch: F64, depth: F64, channel: F64, lean: F64 = 0.0, degrees: u8 =
 
 test "fine teeth don't pass off a 7 mm channel as a 3 mm joint" {
   expect flaws(serrated(0.1, 0.12, 7.0)) == "gap"
+}
+
+test "nor do a saw's teeth pass off 3.2 mm" {
+  expect flaws(serrated(0.3, 0.5, 3.2, rake: -0.7)) == "gap"
 }
 
 type Tenths = Int where 1 <= it <= 8
