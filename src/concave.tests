@@ -131,6 +131,26 @@ test "fine teeth pass if their tips are one joint apart" (
   expect flaws(serrated(F64(pitch) / 10.0, F64(depth) / 10.0, 3.0, degrees: degrees)) == ""
 }
 
+type Rake = Int where -4 <= it <= 4
+
+test "a channel between fine teeth is one joint wide, however they're raked" (
+  pitch: FinePitch,
+  depth: Tenths,
+  rake: Rake,
+  degrees: u8,
+) {
+  set_time_limit(120s)
+  (channel, expected) = each((3.0, ""), (3.02, "gap"))
+  source = serrated(
+    F64(pitch) / 5.0,
+    F64(depth) / 10.0 + 0.2,
+    channel,
+    degrees: degrees,
+    rake: F64(rake) / 5.0,
+  )
+  expect flaws(source) == expected
+}
+
 test "a burr doesn't fill a notch that's wider than the joint" (height: Tenths, lean: Lean) {
   set_time_limit(120s)
   tip = "{52.0 + F64(lean * height) / 1000.0},{10.0 - F64(height) / 10.0}"

@@ -106,3 +106,22 @@ test "a slight bend in its sides doesn't give a tooth a miter" (
   tile = topped_by(row.flat_map(corners => corners))
   expect spots_reached(tile, 7.0 * down.x, 9.0 * down.x) == 0
 }
+
+type Tenths = Int where 1 <= it <= 8
+type Lean = Int where -4 <= it <= 4
+
+// Then two such rows can't cover the middle of a channel between them, wherever their teeth fall.
+test "grout is over half a joint beyond under half of any row of teeth" (
+  pitch: Tenths,
+  heights: [Tenths; 3],
+  lean: Lean,
+) {
+  set_time_limit(120s)
+  (step, tallest) = (F64(pitch) / 10.0, heights.max() else panic("there are three"))
+  row = List.filled_by(6 * geometry.whole(8.0 / step) + 1, i => {
+    y = if i % 2 == 0 { 1.0 } else { F64(tallest - heights[i / 2 % 3]) / 16.0 }
+    vec2(step * F64(i) / 2.0 + y * F64(lean) / 4.0, y)
+  })
+
+  expect spots_reached(topped_by(row), 8.0, 8.0 + 3.0 * step) < 100
+}
