@@ -151,6 +151,28 @@ test "a channel between fine teeth is one joint wide, however they're raked" (
   expect flaws(source) == expected
 }
 
+test "shallow teeth pass if their tips are one joint apart" {
+  expect flaws(serrated(0.4, 0.03, 3.0, rake: 0.5)) == ""
+}
+
+test "a narrow notch is filled with grout, though there are teeth in it" (depth: Tenths) {
+  set_time_limit(120s)
+  (foot, tip) = (F64(depth) / 4.0 + 0.1, F64(depth) / 4.0 - 0.1)
+  teeth = each(
+    "51.4,{foot} 51.5,{tip} 51.6,{foot}",
+    "51.3,{foot} 51.4,{tip} 51.5,{foot} 51.6,{tip} 51.7,{foot}",
+  )
+  expect flaws(notched(3.0, "50,0 50,{foot} {teeth} 53,{foot} 53,0")) == ""
+}
+
+test "teeth at a notch's mouth don't hide what's behind them" {
+  (half, expected) = each((1.5, ""), (1.51, "gap"), (10.0, "gap"))
+  (left, right) = (50.0 - half, 50.0 + half)
+  keyhole = "49.9,0.3 49.9,20 {left},20 {left},40 {right},40 {right},20 50.1,20 50.1,0.3"
+  notch = "49.1,0 49.3,0.3 49.5,0 49.7,0.3 {keyhole} 50.3,0.3 50.5,0 50.7,0.3 50.9,0"
+  expect flaws(notched(3.0, notch)) == expected
+}
+
 test "a burr doesn't fill a notch that's wider than the joint" (height: Tenths, lean: Lean) {
   set_time_limit(120s)
   tip = "{52.0 + F64(lean * height) / 1000.0},{10.0 - F64(height) / 10.0}"

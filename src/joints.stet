@@ -35,49 +35,47 @@ pub fn Miter.half_width_at(self, distance: F64) -> F64 {
 // The floor that a tile needs to itself. If two of these overlap, their tiles are less than a joint
 // apart. Its corners are round, since the grout beyond a corner is shared by all who meet there.
 pub fn clearance(corners: [Point], joint: Int) -> List<Point> {
-  grow(corners, F64(joint) / 2.0 - margin, :round)
+  grow(bends(corners), F64(joint) / 2.0 - margin, :round)
 }
 
 // The floor that a tile and its half joints cover, with those carried on until they meet or stop.
 pub fn grouted(corners: [Point], joint: Int, stops: Stops) -> List<Point> {
-  grow(corners, F64(joint) / 2.0 + margin, :mitered(stops))
+  grow(rim(corners, joint), half_joint_of(joint), :mitered(stops))
 }
 
 // The floor within half the widest pool of a tile. A spot outside all of these is the center of a
 // pool that's too wide.
 pub fn surroundings(corners: [Point], joint: Int) -> List<Point> {
-  grow(corners, widest_pool * (F64(joint) / 2.0 + margin), :round)
+  grow(bends(corners), widest_pool * half_joint_of(joint), :round)
 }
 
 pub fn has_sharp_corner(corners: [Point]) -> Bool { bends(corners).any(bend => bend.is_sharp()) }
 
 // The miters that `grouted` gives the sharp corners, if nothing stops them.
 pub fn long_miters(corners: [Point], joint: Int) -> List<Miter> {
-  half_joint = F64(joint) / 2.0 + margin
-  bends(corners).filter(bend => bend.is_sharp() and bend.can_miter()).map(bend => Miter {
-    corner: bend.corner,
-    start: bend.place(),
-    heading: geometry.rotated(outward(bend.before, 1.0), bend.turn() / 2.0),
-    length: half_joint * bend.miter_ratio(),
-    half_joint,
-  })
+  half_joint = half_joint_of(joint)
+  rim(corners, joint)
+    .filter(bend => bend.kind is :plain and bend.is_sharp() and bend.can_miter())
+    .map(bend => Miter {
+      corner: bend.corner,
+      start: bend.place(),
+      heading: geometry.rotated(outward(bend.before, 1.0), bend.turn() / 2.0),
+      length: half_joint * bend.miter_ratio(),
+      half_joint,
+    })
 }
 
-// A row of teeth's miters would fill a channel of any length, so a tooth's grout ends half a joint
-// from its tip.
-pub fn stops_at_teeth(corners: [Point], joint: Int) -> Stops {
-  all = bends(corners)
-  var stops = Stops()
-  for bend in all {
-    if is_tooth(all, bend, joint) { stops[bend.corner] = F64(joint) / 2.0 + margin }
-  }
-
-  stops
-}
+// How far a tile's grout reaches from its edges.
+fn half_joint_of(joint: Int) -> F64 { F64(joint) / 2.0 + margin }
 
 type CornerStyle = round | mitered(Stops)
 
-type Bend { corner: Size, before: Edge, after: Edge }
+// A row of teeth's miters would fill a channel of any length, so a tooth's grout is cut square half
+// a joint from its tip. If teeth lean, the corners of those cuts stick out. So those that are close
+// enough for the corners to run together are fine teeth, whose grout is round.
+type Kind = plain | tooth | fine_tooth
+
+type Bend { corner: Size, before: Edge, after: Edge, kind: Kind = :plain }
 
 fn bends(corners: [Point]) -> List<Bend> {
   edges = geometry.edges(corners)
@@ -109,8 +107,8 @@ fn outward(edge: Edge, distance: F64) -> Vector {
 
 // Moves each edge out by `distance`, or in if that's negative. The new shape is whatever the
 // result goes clockwise around, since it may cross itself.
-fn grow(corners: [Point], distance: F64, style: CornerStyle) -> List<Point> {
-  bends(corners).flat_map(bend => {
+fn grow(outline: [Bend], distance: F64, style: CornerStyle) -> List<Point> {
+  outline.flat_map(bend => {
     bend.offsets(distance, style).map(offset => bend.place().plus(Point.nearest_to(offset)))
   })
 }
@@ -129,8 +127,16 @@ fn Bend.offsets(self, distance: F64, style: CornerStyle) -> List<Vector> {
     return [start, vec2(0.0, 0.0), outward(@after, distance)]
   }
 
+  steps = geometry.whole((turn.abs() / arc_step).ceil())
+  if style is :mitered(_) and @kind is :fine_tooth {
+    // These steps go around the outside of the arc, so the grout never falls short.
+    step = turn / F64(steps)
+    first = geometry.rotated(start, step / 2.0).scale(1.0 / (step / 2.0).cos())
+    return List.filled_by(steps, i => geometry.rotated(first, step * F64(i)))
+  }
+
   if style is :mitered(stops) and @can_miter() {
-    length = stops.get(@corner) else return [miter]
+    length = if @kind is :tooth { distance } else { stops.get(@corner) else return [miter] }
     if length >= miter.length() { return [miter] }
 
     // The end is cut square.
@@ -138,6 +144,5 @@ fn Bend.offsets(self, distance: F64, style: CornerStyle) -> List<Vector> {
     return [miter.mix(start, share), miter.mix(outward(@after, distance), share)]
   }
 
-  steps = geometry.whole((turn.abs() / arc_step).ceil())
   List.filled_by(steps + 1, step => geometry.rotated(start, turn * F64(step) / F64(steps)))
 }

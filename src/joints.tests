@@ -10,7 +10,7 @@ const joint_width = 2 * lengths.millimeter
 
 test "half joints meet in miters, at outside and inside corners" {
   ell = polygon([(0, 0), (20, 0), (20, 10), (10, 10), (10, 20), (0, 20)])
-  expect grow(ell, F64(joint_width) / 2.0, :mitered(Stops()))
+  expect grow(bends(ell), F64(joint_width) / 2.0, :mitered(Stops()))
     == polygon([(-1, -1), (21, -1), (21, 11), (11, 11), (11, 21), (-1, 21)])
 }
 
@@ -49,6 +49,15 @@ fn covers(outline: [Point], spots: [Point]) -> List<Bool> {
 // A star's notches may be far narrower than the joint, and its edges far shorter.
 test "a grown star keeps its distance from the tile" (radii: [Radius; 9], half_joint: Radius) {
   set_time_limit(120s)
+  expect_grown_star(radii, half_joint)
+}
+
+test "teeth and the points beside them get the whole of their half joint" {
+  expect_grown_star([3, 1, 2, 1, 1, 2, 1, 2, 1], 10)
+  expect_grown_star([1, 1, 2, 1, 2, 1, 2, 9, 1], 6)
+}
+
+fn expect_grown_star(radii: [Radius; 9], half_joint: Radius) {
   star =
     List.filled_by(9, i => Point { x: radii[i] * lengths.millimeter, y: 0 }.turned(40.0 * F64(i)))
   distance = half_joint * lengths.millimeter / 3
@@ -79,7 +88,7 @@ fn spots_reached(tile: [Point], from: F64, to: F64) -> Int {
     Point.nearest_to(vec2((from + (to - from) * F64(i) / 200.0) * F64(lengths.millimeter), y))
   })
 
-  outline = grouted(tile, joint_width, stops_at_teeth(tile, joint_width))
+  outline = grouted(tile, joint_width, Stops())
   covers(outline, spots).count(is_covered => is_covered)
 }
 

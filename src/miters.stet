@@ -10,13 +10,12 @@ import ./pattern { Pattern }
 // An edge as a miter sees it, with y along the miter's middle, and x across it.
 type Wall { from: Vector, to: Vector }
 
-// Returns the stops of each tile, including those at its teeth.
+// Returns the stops of each tile.
 pub fn stops(pattern: Pattern, cell: Cell) -> List<Stops> {
-  var found = pattern.tiles.map(tile => joints.stops_at_teeth(tile.corners, pattern.joint))
+  var found = List.filled(pattern.tiles.size, Stops())
   var owners = List<Size>(), miters = List<Miter>()
   for index, tile in pattern.tiles {
     for miter in joints.long_miters(tile.corners, pattern.joint) {
-      if found[index].has(miter.corner) { continue }
       owners.push(index)
       miters.push(miter)
     }

@@ -1,4 +1,5 @@
-// Which of a tile's points are teeth. A side is followed from its point with a step of 1 or -1.
+// Which of a tile's points are teeth, and the outline that its grout follows past them. A side is
+// followed from its point with a step of 1 or -1.
 part of joints
 
 // A corner counts as square up to a miter of this many half joints. A true square's is 1.41.
@@ -10,11 +11,103 @@ const widest_bend = pi / 4.0
 // A corner along a side, and how far along it is.
 type Station { bend: Bend, length: F64 }
 
+// The outline that a tile's grout follows. It runs straight across the narrow notches beside teeth,
+// so that a fine row gets half a joint from the line of its tips.
+fn rim(corners: [Point], joint: Int) -> List<Bend> {
+  all = with_teeth(bends(corners), joint)
+  if all.all(bend => bend.kind is :plain) { return all }
+
+  // The leftmost corner can't be in a notch.
+  first = corners.find_min_by(corner => (corner.x, corner.y)) else panic("a tile has corners")
+  ring = all[first..] + all[..first + 1]
+  var kept = List<Bend>(), at = 0
+  while at < all.size {
+    kept.push(ring[at])
+    at += steps_to_next(ring[at..], joint)
+  }
+
+  var outline = List<Bend>()
+  for i, across in bends(kept.map(bend => bend.place())) {
+    own = kept[i]
+    if own.kind is :fine_tooth {
+      outline.push(Bend { ..own, before: across.before, after: across.after })
+      continue
+    }
+
+    // Any other corner keeps its own shape, and the rim turns on the spot to come and go.
+    onward = own.before.shifted(own.before.direction())
+    if across.before != own.before {
+      outline.push(Bend { ..own, before: across.before, after: onward })
+    }
+
+    outline.push(own)
+    if across.after != own.after {
+      outline.push(Bend { ..own, before: own.after, after: across.after })
+    }
+  }
+
+  outline
+}
+
+// How far along `ahead` the rim goes from its first corner. That's 1, unless it crosses a notch.
+fn steps_to_next(ahead: [Bend], joint: Int) -> Int {
+  start = ahead[0]
+  if start.turn() <= 0.0 { return 1 }
+  side = start.after.direction()
+  var steps = 1, left = 0.0, right = 0.0, angle = 0.0, outermost = 0.0
+  for count in 2..ahead.size {
+    // What's crossed has to be narrower than the joint all the way down.
+    mouth = ahead[count].place().minus(start.place())
+    aside = F64(side.cross(mouth)) / start.after.length()
+    (left, right) = (min(left, aside), max(right, aside))
+    if right - left >= F64(joint) { break }
+
+    // The angle is added up, or going right around a small tile would look like crossing a notch.
+    angle += ahead[count - 1].place().minus(start.place()).angle_to(mouth)
+    if aside >= 0.0 or angle > outermost { continue }
+    outermost = angle
+    if is_bridged(start, ahead[count], joint) { steps = count }
+  }
+
+  steps
+}
+
+// The rim crosses a notch beside a tooth if the same notch in a straight edge would pass: the
+// miters of its two corners would meet over it, or leave a dip that's within the tolerance.
+fn is_bridged(from: Bend, to: Bend, joint: Int) -> Bool {
+  if to.turn() <= 0.0 or from.kind is :plain and to.kind is :plain { return false }
+
+  mouth = to.place().minus(from.place())
+  turns = [mouth.angle_to(from.after.direction()), to.before.direction().angle_to(mouth)]
+  reach = turns.sum(turn => {
+    half_joint_of(joint) * (turn / 2.0).tan() + F64(lengths.tolerance) / turn.tan()
+  })
+
+  mouth.vector().length() < min(reach, F64(joint))
+}
+
+// Gives each corner its kind. A tooth is fine if another is closer than its square cut is wide.
+fn with_teeth(take all: List<Bend>, joint: Int) -> List<Bend> {
+  teeth = all.filter(bend => is_tooth(all, bend, joint)).sorted_by(tooth => tooth.place().x)
+  for tooth in teeth {
+    cut = 2.0 * half_joint_of(joint) * (tooth.turn() / 4.0).tan()
+    first = teeth.partition_point(other => F64(tooth.place().x - other.place().x) >= cut)
+    end = teeth.partition_point(other => F64(other.place().x - tooth.place().x) < cut)
+    is_fine = teeth[first..end].any(other => {
+      other.corner != tooth.corner and other.place().minus(tooth.place()).vector().length() < cut
+    })
+
+    all[tooth.corner].kind = if is_fine { :fine_tooth } else { :tooth }
+  }
+
+  all
+}
+
 // A tooth is a point of any angle whose sides are both too short to face a neighbor's. So is one
 // that's sharper than square, if the tile's own half joints bury both of its sides.
 fn is_tooth(all: [Bend], point: Bend, joint: Int) -> Bool {
   if point.turn() <= 0.0 { return false }
-  half_joint = F64(joint) / 2.0 + margin
+  half_joint = half_joint_of(joint)
   [1, -1].all(step => is_side_short(all, point, step, joint))
     or point.miter_ratio() > square_miter
       and [1, -1].all(step => is_side_buried(all, point.corner, step, half_joint))
@@ -22,9 +115,8 @@ fn is_tooth(all: [Bend], point: Bend, joint: Int) -> Bool {
 
 // Whether a side comes to an inside corner before it can face a neighbor's side across the joint.
 fn is_side_short(all: [Bend], point: Bend, step: Int, joint: Int) -> Bool {
-  // A blunt point's inside corners are shallow too, so a bend is only slight beside the point's
-  // own.
-  slight = min(widest_bend, point.turn() / 2.0)
+  // A blunt point's inside corners are shallow too, so a slight bend has to be less than the point.
+  slight = min(widest_bend, 0.75 * point.turn())
   side = side_from(all, point, step, slight)
   if side.any(station => station.is_too_soon(station.bend.turn(), joint)) { return true }
 
@@ -57,8 +149,8 @@ fn side_from(all: [Bend], start: Bend, step: Int, slight: F64) -> List<Station> 
   side
 }
 
-// Follows a side until it has turned by 45°. It's buried if that
-// turn is an inside corner, and the half joint from beyond it reaches the point.
+// Follows a side until it has turned by 45°. It's buried if that turn is an inside corner, and the
+// half joint from beyond it reaches the point.
 fn is_side_buried(all: [Bend], corner: Size, step: Int, half_joint: F64) -> Bool {
   var length = 0.0, turned = 0.0
   for count in 1..all.size {
