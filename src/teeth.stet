@@ -51,31 +51,33 @@ fn rim(corners: [Point], joint: Int) -> List<Bend> {
 
 // How far along `ahead` the rim goes from its first corner. That's 1, unless it crosses a notch.
 fn steps_to_next(ahead: [Bend], joint: Int) -> Int {
-  start = ahead[0]
-  if start.turn() <= 0.0 { return 1 }
-  side = start.after.direction()
-  var steps = 1, left = 0.0, right = 0.0, angle = 0.0, outermost = 0.0
-  for count in 2..ahead.size {
-    // What's crossed has to be narrower than the joint all the way down.
-    mouth = ahead[count].place().minus(start.place())
-    aside = F64(side.cross(mouth)) / start.after.length()
-    (left, right) = (min(left, aside), max(right, aside))
-    if right - left >= F64(joint) { break }
+  start = ahead[0].place()
+  end = ahead.find_where(bend => {
+    bend.kind is not :plain and bend.place().minus(start).vector().length() >= F64(joint)
+  }) else ahead.size - 1
 
+  if not ahead[..end].any(bend => bend.kind is not :plain) { return 1 }
+
+  var steps = 1, angle = 0.0, outermost = 0.0
+  for count in 2..=end {
     // The angle is added up, or going right around a small tile would look like crossing a notch.
-    angle += ahead[count - 1].place().minus(start.place()).angle_to(mouth)
-    if aside >= 0.0 or angle > outermost { continue }
+    angle += ahead[count - 1].place().minus(start).angle_to(ahead[count].place().minus(start))
+    if angle >= outermost { continue }
     outermost = angle
-    if is_bridged(start, ahead[count], joint) { steps = count }
+    if is_bridged(ahead[..count + 1], joint) { steps = count }
   }
 
   steps
 }
 
-// The rim crosses a notch beside a tooth if the same notch in a straight edge would pass: the
-// miters of its two corners would meet over it, or leave a dip that's within the tolerance.
-fn is_bridged(from: Bend, to: Bend, joint: Int) -> Bool {
-  if to.turn() <= 0.0 or from.kind is :plain and to.kind is :plain { return false }
+// The rim crosses a notch between a tooth and another point if the same notch in a straight edge
+// would pass. So it has to be no wider than the joint, and the miters of its two corners have to
+// meet over it, or leave a dip that's within the tolerance.
+fn is_bridged(notch: [Bend], joint: Int) -> Bool {
+  (from, to) = (notch[0], notch[notch.size - 1])
+  if min(from.turn(), to.turn()) <= 0.0 or from.kind is :plain and to.kind is :plain {
+    return false
+  }
 
   mouth = to.place().minus(from.place())
   turns = [mouth.angle_to(from.after.direction()), to.before.direction().angle_to(mouth)]
@@ -83,7 +85,19 @@ fn is_bridged(from: Bend, to: Bend, joint: Int) -> Bool {
     half_joint_of(joint) * (turn / 2.0).tan() + F64(lengths.tolerance) / turn.tan()
   })
 
-  mouth.vector().length() < min(reach, F64(joint))
+  0.0 < mouth.vector().length() < min(reach, F64(joint)) and width_of(notch) <= F64(joint)
+}
+
+// Measured across the notch's longest edge.
+fn width_of(notch: [Bend]) -> F64 {
+  wall = notch[1..].max_by(bend => bend.before.length())?.before else panic("a notch has edges")
+  var left = 0.0, right = 0.0
+  for bend in notch {
+    aside = F64(wall.direction().cross(bend.place().minus(wall.from))) / wall.length()
+    (left, right) = (min(left, aside), max(right, aside))
+  }
+
+  right - left
 }
 
 // Gives each corner its kind. A tooth is fine if another is closer than its square cut is wide.
