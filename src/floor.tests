@@ -1,7 +1,7 @@
 import random
 import vectors { vec2 }
 import ./geometry { Vector }
-import ./helpers { complaints, flaws, inset, laid }
+import ./helpers { complaints, flaws, inset, laid, number_after }
 
 // A 100 mm square on line 4.
 fn grid(joint: Str, repeat: Str) -> Text {
@@ -113,11 +113,6 @@ fn brick_distance(first: [Vector], second: [Vector]) -> F64 {
     (apart.x - 200.0 * (apart.x / 200.0).round()).abs() - reach.x,
     (apart.y - 120.0 * (apart.y / 120.0).round()).abs() - reach.y,
   )
-}
-
-fn number_after(text: Str, label: Str) -> F64 {
-  rest = text.cut_text(label).1 else panic("the message has that word")
-  rest.split_in(ascii_set(" ,:")).first()?.to_float() else panic("a number follows it")
 }
 
 type Brick = Int where 0 <= it < 16

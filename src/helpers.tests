@@ -41,3 +41,8 @@ fn written(points: [Vector], degrees: u8) -> Text {
   (sin, cos) = (F64(degrees).to_radians().sin(), F64(degrees).to_radians().cos())
   points.map(at => "{at.x * cos - at.y * sin},{at.x * sin + at.y * cos}").join(" ")
 }
+
+pub fn number_after(text: Str, label: Str) -> F64 {
+  rest = text.cut_text(label).1 else panic("the message has that word")
+  rest.split_in(ascii_set(" ,:")).first()?.to_float() else panic("a number follows it")
+}
