@@ -1,5 +1,6 @@
 // What a gap's message says, on floors whose gaps aren't of one width.
-import ./helpers { complaints, number_after }
+import vectors { vec2 }
+import ./helpers { complaints, inset, laid, number_after }
 
 const fish_scale =
   "joint 3; repeat 100,0 50,50; shape scale -48.360,-1.346 -47.561,-9.460 -44.801,-18.557 "
@@ -16,4 +17,100 @@ test "a gap that tapers to a hairline isn't called one" {
     and 0.6 <= number_after(only, "about ") <= 1.25
     and number_after(only, "near ").abs() < 1.0
     and (number_after(only, ",") - 44.0).abs() < 3.0
+}
+
+// The model knows each tile's share of the floor, which is convex, and measures from those alone.
+// A repeat is `size` across and down, and tile i is named ti.
+type Model { shares: List<List<Vector>>, size: Vector }
+
+fn Model.distance_to(self, tile: Size, spot: Vector) -> F64 {
+  share = @shares[tile]
+  var least = F64.infinity()
+  for across in -2..=2 {
+    for down in -2..=2 {
+      moved = spot + vec2(F64(across) * @size.x, F64(down) * @size.y)
+      var is_inside = true
+      for i, from in share {
+        along = share[(i + 1) % share.size] - from
+        progress = ((moved - from).dot(along) / along.length_squared()).clamp(0.0, 1.0)
+        least = min(least, (from + along.scale(progress) - moved).length())
+        if along.cross(moved - from) < 0.0 { is_inside = false }
+      }
+
+      if is_inside { return 0.0 }
+    }
+  }
+
+  least
+}
+
+// The widest circle of bare floor around a spot.
+fn Model.width_at(self, spot: Vector) -> F64 {
+  distances = List.filled_by(@shares.size, tile => @distance_to(tile, spot))
+  2.0 * (distances.min() else panic("there's a tile"))
+}
+
+// The message has to hold its own against a circle at each of the `probes`. A place is given to
+// three decimal places, so the width there may be off by 0.002 mm.
+fn Model.expect_true_message(self, joint: F64, degrees: u8, probes: [Vector]) {
+  repeat = [vec2(@size.x, 0.0), vec2(0.0, @size.y)]
+  tiles = @shares.map(share => inset(share, joint / 2.0))
+  messages = complaints(laid(joint, repeat, tiles, degrees))
+  expect messages.size == 1 and messages[0].contains(": gap near ")
+  found = messages[0]
+
+  width = number_after(found, "about ")
+  place = vec2(number_after(found, "near "), number_after(found, ","))
+  spot = geometry.rotated(place, -F64(degrees).to_radians())
+  for probe in probes { expect width >= @width_at(probe) / 2.0 }
+  expect width <= @width_at(spot) + 0.002
+
+  // A tile that bounds the circle is named, and none that's far from it.
+  named = List.filled_by(@shares.size, i => i).filter(i => found.contains("t{i} (line"))
+  expect named.any(tile => @distance_to(tile, spot) <= width / 2.0 + 0.004)
+  expect named.all(tile => @distance_to(tile, spot) <= 2.0 * width + 0.01)
+}
+
+type Pull = Int where 0 <= it <= 4
+const pulls = [0.0, 0.02, 0.1, 0.7, 3.0]
+
+// Each corner of six 20 mm squares is pulled toward its tile's middle. That leaves wedges of many
+// widths, and a joint that's 0.012 mm too wide links them all into one gap.
+test "a gap's message gives at least half of its widest circle, at a place that's so wide" (
+  pulled: [Pull; 24],
+  has_joint: Bool,
+  degrees: u8,
+) {
+  set_time_limit(120s)
+  square = [vec2(-1.0, -1.0), vec2(1.0, -1.0), vec2(1.0, 1.0), vec2(-1.0, 1.0)]
+  shares = List.filled_by(6, tile => {
+    middle = vec2(20.0 * F64(tile % 3) + 10.0, 20.0 * F64(tile / 3) + 10.0)
+    List.filled_by(4, i => middle + square[i].scale(9.994 - pulls[pulled[4 * tile + i]]))
+  })
+
+  // The widest places are near the crossings, between the corners that were pulled.
+  probes = List.filled_by(24, i => {
+    corner = shares[i / 4][i % 4]
+    corner.mix(vec2(20.0 * (corner.x / 20.0).round(), 20.0 * (corner.y / 20.0).round()), 0.7)
+  })
+
+  model = Model { shares, size: vec2(60.0, 40.0) }
+  model.expect_true_message(if has_joint { 3.0 } else { 0.0 }, degrees, probes)
+}
+
+type Stripe = Int where 0 <= it <= 5
+const stripes = [0.02, 0.3, 2.0, 40.0, 900.0, 300_000.0]
+
+// Three rows of 1 mm tiles, in a cell that may be far longer than it's wide. Hairlines between the
+// tiles link the stripes of bare floor.
+test "so it does if the gap is far wider than the repeat" (between: [Stripe; 3], degrees: u8) {
+  set_time_limit(120s)
+  var shares = List<List<Vector>>(), probes = List<Vector>(), y = 0.0
+  for stripe in between {
+    shares.push([vec2(0.0, y), vec2(1.0, y), vec2(1.0, y + 1.0), vec2(0.0, y + 1.0)])
+    probes.push(vec2(1.01, y + 1.0 + stripes[stripe] / 2.0))
+    y += 1.0 + stripes[stripe]
+  }
+
+  Model { shares, size: vec2(1.02, y) }.expect_true_message(0.0, degrees, probes)
 }
