@@ -11,10 +11,21 @@ import ./pattern { Pattern, Problem, Tile }
 // The tiles around a hole are found by looking out from it in this many directions.
 const ray_count = 64
 
+// A tile is beside a gap if its joint comes within this many of the gap's widths of the place
+// named.
+const widths_beside = 2.0
+
+// Each search for a wider gap asks for this many times the last width. One that finds nothing may
+// have missed a circle 1.41 times wider still, and together those have to be under 2.
+const widening = 1.3
+
 // A tile of the motif, by its index, and the shift that makes this copy of it.
 type Placed { tile: Size, shift: Point }
 
 type Wall { owner: Placed, edge: Edge }
+
+// A circle of bare floor, and the walls in the cells around it.
+type Opening { middle: Vector, width: F64, walls: List<Wall> }
 
 pub fn overlap(pattern: Pattern, cell: Cell, spot: Point) -> Problem {
   [first, second, ..] = nearest_first(pattern, cell, spot) else panic("two tiles reach the spot")
@@ -29,24 +40,64 @@ pub fn overlap(pattern: Pattern, cell: Cell, spot: Point) -> Problem {
 }
 
 pub fn gap(pattern: Pattern, cell: Cell, stops: [Stops], spot: Point) -> Problem {
-  nearby = nearest_first(pattern, cell, spot)
-
   // These are the outlines that were searched, so no hairline within the tolerance leads out of the
   // gap. The 6 nm less keeps rounding from putting the spot behind one of them.
-  walls = walls_of(nearby, placed => {
-    joints.grouted(placed.corners(pattern), pattern.joint - 6, stops[placed.tile])
+  outlines = List.filled_by(stops.size, i => {
+    joints.grouted(pattern.tiles[i].corners, pattern.joint - 6, stops[i])
   })
 
-  middle = centered(walls, spot)
-  size = match width_at(walls, middle) {
-    some(width) => "about {millimeters(width + F64(lengths.tolerance))} of "
-    none => ""
+  opening = wide_opening(cell, outlines, spot)
+  (walls, middle) = (opening.walls, opening.middle)
+  near = walls.filter(wall => wall.edge.distance_to(middle) <= widths_beside * opening.width)
+  around = [closest_wall(walls, middle).owner] + seen_from(near, middle)
+  accuse(pattern, around, Point.nearest_to(middle), "gap", names => {
+    joint = lengths.show(pattern.joint)
+    "the {joint} mm joint leaves about {millimeters(opening.width)} of bare floor beside {names}"
+  })
+}
+
+// Finds a circle of bare floor that's over half as wide as any. The search for a flaw stops at the
+// first bare spot, which may be in the thin end of a gap, so this searches again for a wider one.
+fn wide_opening(cell: Cell, outlines: [List<Point>], spot: Point) -> Opening {
+  var best = opening_near(cell, outlines, spot), wanted = 0.0
+  lane = cell.widest_lane(outlines)
+  loop {
+    wanted = widening * max(wanted, best.width)
+    room = (wanted - F64(lengths.tolerance)) / 2.0
+    found = if lane.width >= 2.0 * room {
+      lane.middle
+    } else {
+      // No circle is wider than a lane's diagonal over one repeat. Stopping here also keeps the
+      // fences from reaching across a vast number of cells.
+      if lane.width.hypot(cell.short.vector().length()) < 2.0 * room * 2.0.sqrt() { return best }
+      cell.find(:gap, outlines + fences(outlines, room)) else return best
+    }
+
+    best = opening_near(cell, outlines, found)
+  }
+}
+
+// A rectangle around each edge. A spot outside them all has `room` around it, and one that has
+// 1.41 times that is outside them all.
+fn fences(outlines: [List<Point>], room: F64) -> List<List<Point>> {
+  outlines.flat_map(outline => geometry.edges(outline).map(edge => {
+    along = edge.direction().vector().normalize_or_zero().scale(room)
+    (from, to, out) =
+      (edge.from.vector() - along, edge.to.vector() + along, vec2(along.y, -along.x))
+    corners: List<Vector> = [from + out, to + out, to - out, from - out]
+    corners.map(Point.nearest_to)
+  }))
+}
+
+fn opening_near(cell: Cell, outlines: [List<Point>], spot: Point) -> Opening {
+  var nearby = List<Placed>()
+  for index, outline in outlines {
+    each_shift_near(cell, spot, outline, shift => nearby.push(Placed { tile: index, shift }))
   }
 
-  around = [closest_wall(walls, middle).owner] + seen_from(walls, middle)
-  accuse(pattern, around, Point.nearest_to(middle), "gap", names => {
-    "the {lengths.show(pattern.joint)} mm joint leaves {size}bare floor beside {names}"
-  })
+  walls = walls_of(nearby, placed => geometry.shifted(outlines[placed.tile], placed.shift))
+  middle = roomiest_near(walls, spot)
+  Opening { middle, width: 2.0 * room_around(walls, middle) + F64(lengths.tolerance), walls }
 }
 
 pub fn pool(pattern: Pattern, cell: Cell, spot: Point) -> Problem {
@@ -55,10 +106,7 @@ pub fn pool(pattern: Pattern, cell: Cell, spot: Point) -> Problem {
   // Growing the tiles until the joints close leaves only the pool open.
   closing = pattern.joint + 2 * lengths.tolerance
   walls = walls_of(nearby, placed => joints.clearance(placed.corners(pattern), closing))
-
-  // Centering can lead out of the pool, along an arm of it from which some of its tiles are hidden.
-  (found, moved) = (spot.vector(), centered(walls, spot))
-  middle = if room_around(walls, moved) > room_around(walls, found) { moved } else { found }
+  middle = roomiest_near(walls, spot)
   widest = millimeters(joints.widest_pool * F64(pattern.joint))
   accuse(
     pattern,
@@ -79,16 +127,20 @@ fn Placed.corners(self, pattern: Pattern) -> List<Point> {
 
 // All the tiles in the cells around a spot.
 fn nearest_first(pattern: Pattern, cell: Cell, spot: Point) -> List<Placed> {
-  diagonal = cell.short.plus(cell.long)
   var nearby = List<(F64, Placed)>()
   for index, tile in pattern.tiles {
-    cell.each_shift_onto([spot.minus(diagonal), spot.plus(diagonal)], tile.corners, shift => {
+    each_shift_near(cell, spot, tile.corners, shift => {
       distance = geometry.signed_distance(tile.corners, spot.minus(shift).vector())
       nearby.push((distance, Placed { tile: index, shift }))
     })
   }
 
   nearby.sorted_by(entry => entry.0).map(entry => entry.1)
+}
+
+fn each_shift_near(cell: Cell, spot: Point, outline: [Point], visit: fn(Point)) {
+  diagonal = cell.short.plus(cell.long)
+  cell.each_shift_onto([spot.minus(diagonal), spot.plus(diagonal)], outline, visit)
 }
 
 fn walls_of(tiles: [Placed], outline: fn(Placed) -> List<Point>) -> List<Wall> {
@@ -114,13 +166,10 @@ fn chord(walls: [Wall], spot: Vector, heading: Vector) -> (Vector, Vector)? {
   (from, to)
 }
 
-// The closest wall may be the end of a long gap, so this measures at right angles to it as well.
-fn width_at(walls: [Wall], spot: Vector) -> F64? {
-  across = way_out(walls, spot)
-  [across, across.perpendicular()]
-    .filter_map(heading => chord(walls, spot, heading))
-    .map(((from, to)) => (to - from).length())
-    .min()
+// Centering can lead out of a hole, along a narrow arm of it.
+fn roomiest_near(walls: [Wall], spot: Point) -> Vector {
+  (found, moved) = (spot.vector(), centered(walls, spot))
+  if room_around(walls, moved) > room_around(walls, found) { moved } else { found }
 }
 
 // The search may have stopped in a corner of a hole, where it looks smaller than it is.

@@ -169,6 +169,31 @@ fn narrowed(counts: (Int, Int), step: Int, low: Int, high: Int) -> (Int, Int) {
   (max(counts.0, near.ceil_div(stride)), min(counts.1, far.floor_div(stride)))
 }
 
+// An endless strip of floor that runs along the short vector.
+pub data Lane { middle: Point, width: F64 }
+
+// The widest lane that no copy of any outline reaches into. Its width is 0 if there's none.
+pub fn Cell.widest_lane(self, outlines: [List<Point>]) -> Lane {
+  spans = outlines.map(outline => {
+    home = @home_of(outline[0])
+    bounds = Bounds.around(outline.map(corner => @measure(corner.minus(home), rows)))
+    top = bounds.low.y.floor_mod(rows)
+    (top, top + bounds.high.y - bounds.low.y)
+  })
+
+  var reach = (spans.map(span => span.1).max() else 0) - rows, widest = (0, 0)
+  for (top, bottom) in spans.sorted() {
+    if top - reach > widest.1 - widest.0 { widest = (reach, top) }
+    reach = max(reach, bottom)
+  }
+
+  row_height = F64(@area()) / @short.vector().length() / F64(rows)
+  Lane {
+    middle: Point.nearest_to(@long.vector().scale(F64(widest.0 + widest.1) / 2.0 / F64(rows))),
+    width: F64(widest.1 - widest.0) * row_height,
+  }
+}
+
 // Finds a flaw in the floor that's made of all copies of the outlines.
 pub fn Cell.find(self, flaw: coverage.Flaw, outlines: [List<Point>]) -> Point? {
   claim (result is none) == folding.is_free_of(flaw, @pieces_of(outlines))

@@ -53,7 +53,8 @@ fn rim(corners: [Point], joint: Int) -> List<Bend> {
 fn steps_to_next(ahead: [Bend], joint: Int) -> Int {
   start = ahead[0].place()
   end = ahead.find_where(bend => {
-    bend.kind is not :plain and bend.place().minus(start).vector().length() >= F64(joint)
+    bend.kind is not :plain
+      and bend.place().minus(start).vector().length() >= 2.0 * half_joint_of(joint)
   }) else ahead.size - 1
 
   if not ahead[..end].any(bend => bend.kind is not :plain) { return 1 }
@@ -85,7 +86,8 @@ fn is_bridged(notch: [Bend], joint: Int) -> Bool {
     half_joint_of(joint) * (turn / 2.0).tan() + F64(lengths.tolerance) / turn.tan()
   })
 
-  0.0 < mouth.vector().length() < min(reach, F64(joint)) and width_of(notch) <= F64(joint)
+  widest = 2.0 * half_joint_of(joint)
+  0.0 < mouth.vector().length() < min(reach, widest) and width_of(notch) < widest
 }
 
 // Measured across the notch's longest edge.
