@@ -76,3 +76,18 @@ test "points of any angle lose their miters just when their sides are too short 
   side = joint / (angle / 2.0).tan() * F64(percent) / 100.0
   expect flaws(interlocked(joint, angle, side, degrees)) == expected
 }
+
+// README.md gives this limit. Each bristle's sides are 4 mm long and end at square corners, so it
+// isn't a tooth. The two rows are set back in the top and bottom of a tile.
+test "a row of other points can hide a channel, but none wider than a pool" {
+  set_time_limit(120s)
+  (channel, expected) = each((7.9, ""), (8.2, "hole"))
+  tips = (channel - 3.0) / 2.0
+  bristle = [vec2(0.1, tips + 4.0), vec2(0.2, tips), vec2(0.3, tips + 4.0)]
+  row = List.filled_by(90, i => bristle[i % 3] + vec2(10.0 + 0.4 * F64(i / 3), 0.0))
+  top = [vec2(0.0, 0.0), vec2(10.0, 0.0), vec2(10.0, tips + 4.0)]
+    + row
+    + [vec2(22.0, tips + 4.0), vec2(22.0, 0.0), vec2(32.0, 0.0)]
+  corners = top + top.map(at => vec2(32.0, 40.0) - at)
+  expect flaws(laid(3.0, [vec2(35.0, 0.0), vec2(0.0, 43.0)], [corners], 0)) == expected
+}
