@@ -44,10 +44,15 @@ joints have to cover the floor exactly once. There are three ways to fail:
 - **An overlap.** Two tiles lie on each other, or are less than a joint apart.
 - **A gap.** Some floor is under neither a tile nor a joint. At a corner, a tile's half joints carry
   on until they meet in a miter, and the tiles that meet there share that grout. A sharp point's
-  long miter stops where other tiles' half joints close it off. A tooth or a burr, so small that the
-  tile's own half joints bury it, gets half a joint and no miter.
+  long miter stops where other tiles' half joints close it off. A tooth gets half a joint and no
+  miter, so a row of teeth can't pass off a wider channel as a joint.
 - **A hole.** So many sharp points meet that their joints form a pool over 2.7 joints across. Eight
   45° points pass. For a finer fan, put a small tile in the middle.
+
+A point of any angle is a tooth if both of its sides end at an inside corner too soon to face a
+neighbor's side across the joint. That's a side shorter than the joint times the tangent of half the
+turn at its inside corner. With a 3 mm joint, it's under 3 mm for square steps, and under about
+11.2 mm for 30° zigzags. A sharp burr that the tile's own half joints bury is a tooth too.
 
 A gap or an overlap up to 0.01 mm wide is put down to rounding, so write slanted shapes to three
 decimal places. Use six for a sliver, or for a sharp point with a very short side, since a long miter
@@ -59,7 +64,26 @@ or hole, where there are any, so mend those and run it again. Here the dot is 1 
 
     $ sed 's/202,202/203,202/' examples/octagons.tiles | tmp/tiles -
     -:9: overlap near 51,1.649: octagon (line 9) and dot (line 10, shifted by -204,-204) are only 3.293 mm apart, but the joint is 4 mm; the repeat is on line 4
-    -:9: gap near 148.329,204: the 4 mm joint leaves about 0.707 mm of bare floor beside octagon (line 9), octagon (line 9, shifted by 0,204) and dot (line 10); the repeat is on line 4
+    -:9: gap near 148.329,0: the 4 mm joint leaves about 0.707 mm of bare floor beside octagon (line 9) and dot (line 10, shifted by 0,-204); the repeat is on line 4
+
+A gap's width is that of the circle of bare floor at the place named. It's at least half that of the
+widest circle that fits in the gap.
+
+## Limits of the rules for corners
+
+A miter counts as grout until it's stopped, even where the tiles around it don't follow it. So these
+pass:
+- With a 2 mm joint, a straight slot 3 mm wide and 43 mm long, in front of a 1° point.
+- A channel between rows of points that aren't teeth, such as bristles that are longer than the joint
+  and stand on a flat edge. The widest is 2.7 joints, as for a pool, which is 8.1 mm with a 3 mm joint.
+
+With a joint, these are refused:
+- A point under about 0.1°, and a star so small that its points are teeth, even if they fit.
+- An eased corner, even by 0.02 mm, so write it sharp.
+- A V-shaped chip that widens the joint.
+
+A point between two finely divided curves, as on a fish-scale tile, may be refused too, since the
+joints curve away from its miter.
 
 ## What's left out
 
@@ -95,10 +119,11 @@ Only tested:
   on a pool and the other rules for corners and notches are only tested. Tests compare verdicts on
   plain and concave tiles with models that count squares, and grown outlines with measured distances.
   They try pools just over and under the limit, put holes in the path of long miters and between rows
-  of teeth, and plant mistakes in irregular mosaics.
+  of teeth of any angle and lean, and plant mistakes in irregular mosaics.
 - **The refusals before the search,** of a repeat that's shorter than the joint, or a tile that's too
   large for the cell.
-- **The messages,** and so which line and tiles they name.
+- **The messages,** and so which line and tiles they name. A gap's width and place are compared with
+  measured circles.
 - **The drawing.** Each polygon and its color is compared with a plain list of the tiles' copies.
 - **That the drawing is never saved over the pattern.**
 - That the program always ends without a crash.
