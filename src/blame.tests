@@ -114,3 +114,23 @@ test "so it does if the gap is far wider than the repeat" (between: [Stripe; 3],
 
   Model { shares, size: vec2(1.02, y) }.expect_true_message(0.0, degrees, probes)
 }
+
+type Wedges = Int where 1 <= it <= 12
+
+// A square that's cut into wedges from its middle. Each is 0.006 mm too small all round, which
+// leaves hairlines between them, and a far wider circle where their points should meet.
+test "so it does among sharp points that are only just too small" (per_side: Wedges, degrees: u8) {
+  set_time_limit(120s)
+  shares = List.filled_by(4 * per_side, i => {
+    rim = [i % per_side, i % per_side + 1].map(at => {
+      geometry.rotated(
+        vec2(50.0, 100.0 * F64(at) / F64(per_side) - 50.0),
+        F64(90 * (i / per_side)).to_radians(),
+      )
+    })
+
+    inset([vec2(0.0, 0.0), rim[0], rim[1]], 0.006)
+  })
+
+  Model { shares, size: vec2(100.0, 100.0) }.expect_true_message(0.0, degrees, [vec2(0.0, 0.0)])
+}
