@@ -40,10 +40,10 @@ pub fn overlap(pattern: Pattern, cell: Cell, spot: Point) -> Problem {
 }
 
 pub fn gap(pattern: Pattern, cell: Cell, stops: [Stops], spot: Point) -> Problem {
-  // These are the outlines that were searched, so no hairline within the tolerance leads out of the
-  // gap. The 6 nm less keeps rounding from putting the spot behind one of them.
+  // These allow the tolerance, as the outlines that were searched do, so no hairline leads out of
+  // the gap. The 6 nm less keeps rounding from putting the spot behind one of them.
   outlines = List.filled_by(stops.size, i => {
-    joints.grouted(pattern.tiles[i].corners, pattern.joint - 6, stops[i])
+    joints.grouted_to_measure(pattern.tiles[i].corners, pattern.joint - 6, stops[i])
   })
 
   opening = wide_opening(cell, outlines, spot)

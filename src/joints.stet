@@ -43,6 +43,20 @@ pub fn grouted(corners: [Point], joint: Int, stops: Stops) -> List<Point> {
   grow(rim(corners, joint), half_joint_of(joint), :mitered(stops))
 }
 
+// A long miter magnifies the margin, and would make a small gap look smaller. This cuts each one
+// off just the margin beyond its true tip.
+pub fn grouted_to_measure(corners: [Point], joint: Int, stops: Stops) -> List<Point> {
+  var cuts = copy stops
+  for bend in bends(corners) {
+    if bend.turn() > 0.0 and bend.miter_ratio() > square_miter {
+      tip = max(F64(joint) / 2.0 * bend.miter_ratio() + margin, half_joint_of(joint))
+      cuts[bend.corner] = min(tip, stops.get(bend.corner) else tip)
+    }
+  }
+
+  grouted(corners, joint, cuts)
+}
+
 // The floor within half the widest pool of a tile. A spot outside all of these is the center of a
 // pool that's too wide.
 pub fn surroundings(corners: [Point], joint: Int) -> List<Point> {
