@@ -12,6 +12,10 @@
 7. Only a pattern that passes is drawn, and the drawing shows every tile in the patch.
 8. A row of teeth never lets a channel that's wider than the joint pass as grout.
 9. A gap is never reported as less than half as wide as it is, or as wider than it is at that place.
+10. Every tile on a room's floor is counted exactly once, as whole or cut, however the motif and
+    repeat vectors are written.
+11. A room's drawing shows just the tiles that are counted.
+12. A room never changes the verdict on a pattern, and nothing is counted or drawn unless both pass.
 
 ## Other rules that a user would notice
 - A notch in a tile that's narrower than the joint is filled with grout. But if it flares, as a
@@ -36,5 +40,11 @@
 - `joint`, `grout`, `repeat` and each shape's name may be given once. A line that's missing is
   reported at the file's last line.
 - A flaw recurs in every cell, and is reported where most of its tiles are as the file puts them.
-- `--out` may not name the pattern's own file, or any file with exactly the text that was read. It's
-  ignored with `--check`.
+- `--out` may not name the pattern's or the room's own file, or any file with exactly the text that
+  was read from either. It's ignored with `--check`, and a rejection is reported first.
+- A room that can't be read exits with 2, even if the pattern would be rejected.
+- A part of a tile is as wide as the widest circle that fits in it, as a gap is.
+- A sliver's box leaves out the parts up to 0.01 mm wide, even those that are joined to the rest. It
+  does include the tip of a wider part that tapers. Its percentage is of all the area that's left.
+- A tile with no part over 0.01 mm wide, on the floor or off it, is whole if most of its outline is
+  on the floor, and otherwise left out.
