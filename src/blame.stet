@@ -6,7 +6,8 @@ import ./cell { Cell }
 import ./geometry { Edge, Point, Vector }
 import ./joints { Stops }
 import ./lengths
-import ./pattern { Pattern, Problem, Tile }
+import ./pattern { Pattern, Tile }
+import ./syntax { Problem }
 
 // The tiles around a hole are found by looking out from it in this many directions.
 const ray_count = 64

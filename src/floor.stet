@@ -6,7 +6,8 @@ import ./geometry { Point }
 import ./joints { Stops }
 import ./lengths
 import ./miters
-import ./pattern { Pattern, Problem, Rejection, Tile }
+import ./pattern { Pattern, Tile }
+import ./syntax { Problem, Rejection }
 
 // How many cells one tile may reach across. The grid's integers need some bound.
 const max_span = 1000

@@ -6,7 +6,8 @@ import printf
 import ./drawing
 import ./floor { Floor }
 import ./geometry { Point }
-import ./pattern { Rejection }
+import ./pattern
+import ./syntax { Rejection }
 
 // No drawing is printed or saved until the pattern has passed.
 claim before io.save_or_print(_, _) { floor.check returned _ }
