@@ -4,7 +4,9 @@ import ./lengths
 type Small = Int where -12 <= it <= 12
 type Few<T> = List<T> where it.size <= 6
 
-fn point(at: (Small, Small)) -> Point { Point { x: at.0, y: at.1 }.times(lengths.millimeter) }
+fn point(at: (Small, Small)) -> geometry.Point {
+  geometry.Point { x: at.0, y: at.1 }.times(lengths.millimeter)
+}
 
 fn touches(edge: Edge, region: Bounds) -> Bool {
   Bounds.around([edge.from]).meets(region)
