@@ -90,11 +90,25 @@ pub fn Edge.shifted(self, shift: Point) -> Edge {
   Edge { from: @from.plus(shift), to: @to.plus(shift) }
 }
 
+pub fn Edge.reversed(self) -> Edge { Edge { from: @to, to: @from } }
+
+// This is positive on the inner side of a clockwise outline's edge, and 0 in line with it.
+pub fn Edge.side_of(self, point: Point) -> i128 { @direction().cross(point.minus(@from)) }
+
+// Whether the endless line through this edge crosses or touches the bounds.
+pub fn Edge.line_meets_bounds(self, bounds: Bounds) -> Bool {
+  falling = Edge { from: bounds.low, to: bounds.high }
+  rising = Edge {
+    from: Point { x: bounds.low.x, y: bounds.high.y },
+    to: Point { x: bounds.high.x, y: bounds.low.y },
+  }
+
+  @line_meets(falling) or @line_meets(rising)
+}
+
 // Whether `other` crosses or touches the endless line through this edge.
 fn Edge.line_meets(self, other: Edge) -> Bool {
-  from_side = @direction().cross(other.from.minus(@from)).sign()
-  to_side = @direction().cross(other.to.minus(@from)).sign()
-  from_side * to_side <= 0
+  @side_of(other.from).sign() * @side_of(other.to).sign() <= 0
 }
 
 pub fn Edge.meets(self, other: Edge) -> Bool {

@@ -1,0 +1,110 @@
+// An area with straight edges, such as a tile, or a room's floor. Edges often lie along each other
+// or end on each other, so every question is about the strip just to the inner side of an edge.
+// Which edges cross that strip is decided exactly, and only where they do so uses floats.
+import ./geometry { Bounds, Edge, Point }
+import ./index { Index }
+
+// A spot's depth is how many times the edges go clockwise around it. It's 1 in the region, and
+// less outside.
+pub type Region { edges: List<Edge>, index: Index }
+
+// A part of an edge, between two shares of its length.
+pub data Stretch { edge: Edge, from: F64 = 0.0, to: F64 = 1.0 }
+
+pub data Division { inside: List<Stretch> = [], outside: List<Stretch> = [] }
+
+// A change in depth, at a share of an edge's length.
+data Step { at: F64, change: Int }
+
+// What's inside the outline and outside every hole. They all run clockwise, and may cross each
+// other.
+pub fn Region.of(outline: [Point], holes: [List<Point>]) -> Region {
+  edges = geometry.edges(outline) + holes.flat_map(hole => geometry.edges(hole.reversed()))
+  Region { edges, index: Index.of(edges.map(edge => edge.bounds())) }
+}
+
+// A point on the border may go either way.
+pub fn Region.has(self, point: Point) -> Bool {
+  probe = Edge { from: point, to: point.plus(Point { x: 1, y: 0 }) }
+  @steps_along(probe, 0).sum(step => if step.at <= 0.0 { step.change } else { 0 }) > 0
+}
+
+// The parts of the edges that have the region on their inner side. Where several lie along each
+// other, only the first is kept.
+pub fn Region.border(self) -> List<Stretch> {
+  var border = List<Stretch>()
+  for i, edge in @edges {
+    border.append(divided(Stretch { edge }, @steps_along(edge, i)).inside)
+  }
+
+  border
+}
+
+// Divides an edge by whether the region is on its inner side.
+pub fn Region.divide(self, edge: Edge) -> Division {
+  divided(Stretch { edge }, @steps_along(edge, 0))
+}
+
+// The parts of a stretch that have the region on both sides.
+pub fn Region.surrounded(self, stretch: Stretch) -> List<Stretch> {
+  divided(stretch, @steps_along(stretch.edge, @edges.size)).inside
+}
+
+// How the depth changes on the inner side of the endless line through an edge. The region's first
+// `rivals` edges each take 1 from it, wherever they run along that line in the same direction.
+fn Region.steps_along(self, edge: Edge, rivals: Size) -> List<Step> {
+  var steps = List<Step>()
+  @index.each_where(
+    bounds => edge.line_meets_bounds(bounds),
+    i => {
+      other = @edges[i]
+      (from_side, to_side) = (edge.side_of(other.from), edge.side_of(other.to))
+      if (from_side > 0) != (to_side > 0) {
+        at = F64(other.side_of(edge.from)) / F64(to_side - from_side)
+        steps.push(Step { at, change: if from_side > 0 { 1 } else { -1 } })
+      } else if i < rivals and from_side == 0 and to_side == 0 {
+        (from, to) = (share_at(edge, other.from), share_at(edge, other.to))
+        if from < to {
+          steps.extend([Step { at: from, change: -1 }, Step { at: to, change: 1 }])
+        }
+      }
+    },
+  )
+
+  steps
+}
+
+fn share_at(edge: Edge, point: Point) -> F64 {
+  direction = edge.direction()
+  F64(direction.dot(point.minus(edge.from))) / F64(direction.dot(direction))
+}
+
+fn divided(stretch: Stretch, steps: [Step]) -> Division {
+  var division = Division {}, from = stretch.from
+  var depth = steps.sum(step => if step.at <= stretch.from { step.change } else { 0 })
+  within = steps.filter(step => stretch.from < step.at < stretch.to)
+  for step in within.sorted_by(step => (step.at, step.change)) {
+    if (depth > 0) != (depth + step.change > 0) and step.at > from {
+      division.add(depth, Stretch { ..stretch, from, to: step.at })
+      from = step.at
+    }
+
+    depth += step.change
+  }
+
+  division.add(depth, Stretch { ..stretch, from })
+  division
+}
+
+fn Division.add(edit self, depth: Int, stretch: Stretch) {
+  if depth > 0 { @inside.push(stretch) } else { @outside.push(stretch) }
+}
+
+// The stretch, with its ends at the nearest whole nanometers.
+pub fn Stretch.rounded(self) -> Edge {
+  along = @edge.direction().vector()
+  Edge {
+    from: @edge.from.plus(Point.nearest_to(along.scale(@from))),
+    to: @edge.from.plus(Point.nearest_to(along.scale(@to))),
+  }
+}
