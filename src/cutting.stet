@@ -1,0 +1,88 @@
+// Judges how much of a tile is on a room's floor.
+import ./geometry { Bounds, Edge, Point }
+import ./hairlines
+import ./index { Index }
+import ./region { Region, Stretch }
+import ./room { Room }
+
+pub type Percent = Int where 0 <= it <= 100
+
+// What's left of a cut tile.
+pub data Remnant { percent: Percent, bounds: Bounds }
+
+pub type Fit = left_out | whole | cut(Remnant)
+
+// A room's floor. The index is of its border.
+pub type Plan { region: Region, border: List<Stretch>, index: Index }
+
+pub fn Plan.of(room: Room) -> Plan {
+  region = Region.of(room.walls, room.fixtures)
+  border = region.border()
+  Plan {
+    region,
+    border,
+    index: Index.of(border.map(stretch => stretch.rounded().bounds().widened(1))),
+  }
+}
+
+// The fit of any tile within the bounds, unless the floor's border runs through them.
+pub fn Plan.common_fit(self, bounds: Bounds) -> Fit? {
+  if not @border_within(bounds).is_empty() { return none }
+  if @region.has(bounds.low) { :whole } else { :left_out }
+}
+
+fn Plan.border_within(self, bounds: Bounds) -> List<Stretch> {
+  var found = List<Stretch>()
+  @index.each_meeting(bounds, i => {
+    if @border[i].edge.line_meets_bounds(bounds) { found.push(@border[i]) }
+  })
+
+  found
+}
+
+// The corners run clockwise.
+pub fn Plan.fit(self, corners: [Point]) -> Fit {
+  tile = Region.of(corners, [])
+  cuts =
+    rounded(@border_within(Bounds.around(corners)).flat_map(stretch => tile.surrounded(stretch)))
+  sides = geometry.edges(corners).map(edge => @region.divide(edge))
+  sides_on = sides.flat_map(side => rounded(side.inside))
+  sides_off = sides.flat_map(side => rounded(side.outside))
+
+  (kept, lost) = (sides_on + cuts, sides_off + cuts.map(cut => cut.reversed()))
+  if lost.is_empty() { return :whole }
+  if kept.is_empty() { return :left_out }
+
+  real_kept = hairlines.bounds_without(kept, point => tile.has(point) and @region.has(point))
+  real_lost = hairlines.bounds_without(lost, point => tile.has(point) and not @region.has(point))
+  match (real_kept, real_lost) {
+    (some(bounds), some(_)) => :cut(Remnant { percent: percent_within(kept, corners), bounds })
+    (some(_), none) => :whole
+    (none, some(_)) => :left_out
+    (none, none) => if length_of(sides_on) > length_of(sides_off) { :whole } else { :left_out }
+  }
+}
+
+fn rounded(stretches: [Stretch]) -> List<Edge> { stretches.map(stretch => stretch.rounded()) }
+
+fn length_of(edges: [Edge]) -> F64 { edges.sum(edge => edge.length()) }
+
+// How much of a tile's area is within a border.
+fn percent_within(border: [Edge], corners: [Point]) -> Percent {
+  double_area = border.sum(edge => edge.from.minus(corners[0]).cross(edge.to.minus(corners[0])))
+
+  // Rounding the corners mustn't turn a half down, so this adds a nanometer all around the tile.
+  // That can be more than was cut off.
+  slack = 2 * geometry.whole(length_of(geometry.edges(corners)))
+  all = geometry.double_area(corners)
+  nearest_percent((double_area + slack).clamp(0, all), all)
+}
+
+fn nearest_percent(part: i128, all: i128) -> Percent {
+  require 0 <= part <= all, all > 0
+
+  // It's within a half, and a half goes up.
+  claim (2 * result - 1) * all <= 200 * part < (2 * result + 1) * all
+
+  Int((200 * part + all) / (2 * all))
+}
