@@ -79,7 +79,9 @@ pub fn Cell.spanned_by(first: Point, second: Point) -> Cell? {
 pub fn Cell.area(self) -> i128 { @short.cross(@long) }
 
 // The shift that leads to a cell, given how many short (x) and long (y) vectors away it is.
-fn Cell.shift_to(self, index: Point) -> Point { @short.times(index.x).plus(@long.times(index.y)) }
+pub fn Cell.shift_to(self, index: Point) -> Point {
+  @short.times(index.x).plus(@long.times(index.y))
+}
 
 // Measures a point along the two vectors, in steps of which `steps` make a vector.
 fn Cell.measure(self, point: Point, steps: Int) -> Point {
@@ -133,12 +135,20 @@ pub fn Cell.span_of(self, polygon: [Point]) -> Int {
   max(indexes.high.x - indexes.low.x, indexes.high.y - indexes.low.y)
 }
 
+// The indexes of the shifts that `each_shift_onto` visits.
+pub fn Cell.indexes_onto(self, region: [Point], polygon: [Point]) -> Bounds {
+  (target, source) = (@indexes_under(region), @indexes_under(polygon))
+  Bounds { low: target.low.minus(source.high), high: target.high.minus(source.low) }
+}
+
 // Visits every shift whose copy of the polygon reaches into the region, and some that come close.
 pub fn Cell.each_shift_onto<E>(self, region: [Point], polygon: [Point], visit: fn(Point) fails E) {
-  (target, source) = (@indexes_under(region), @indexes_under(polygon))
-  (first, last) = (target.low.minus(source.high), target.high.minus(source.low))
-  for y in first.y..=last.y {
-    for x in first.x..=last.x { visit(@shift_to(Point { x, y })) }
+  @each_shift_among(@indexes_onto(region, polygon), visit)
+}
+
+pub fn Cell.each_shift_among<E>(self, indexes: Bounds, visit: fn(Point) fails E) {
+  for y in indexes.low.y..=indexes.high.y {
+    for x in indexes.low.x..=indexes.high.x { visit(@shift_to(Point { x, y })) }
   }
 }
 

@@ -1,0 +1,91 @@
+// Lays a pattern in a room. A tile's copies are judged in batches, which are halved only where the
+// floor's border runs through them. So the work goes by the border's length, and not by the area.
+import ./cell { Cell }
+import ./cutting { Fit, Plan }
+import ./floor { Floor }
+import ./geometry { Bounds, Point }
+import ./pattern { Tile }
+import ./room { Room, Start }
+
+// `walls` is where those are in the pattern's own coordinates.
+pub type Layout { cell: Cell, start: Start, plan: Plan, walls: List<Point> }
+
+// Copies of a tile that all have the same fit, by the indexes of their shifts.
+pub data Batch { indexes: Bounds, fit: Fit }
+
+pub spec fn holds(indexes: Bounds, index: Point) -> Bool {
+  indexes.low.x <= index.x <= indexes.high.x and indexes.low.y <= index.y <= indexes.high.y
+}
+
+// Whether each of these copies is in exactly one batch, and no other copy is in any.
+pub spec fn shares_out(batches: [Batch], indexes: Bounds) -> Bool {
+  every index: Point {
+    batches.count(batch => holds(batch.indexes, index)) == if holds(indexes, index) { 1 } else { 0 }
+  }
+}
+
+pub fn Batch.size(self) -> Int {
+  (@indexes.high.x - @indexes.low.x + 1) * (@indexes.high.y - @indexes.low.y + 1)
+}
+
+pub fn Layout.of(floor: Floor, room: Room) -> Layout {
+  start = room.start
+  walls = room.walls.map(corner => corner.minus(start.place).turned(-start.turn))
+  Layout { cell: floor.cell, start, plan: Plan.of(room), walls }
+}
+
+// The copies of a tile that might reach inside the walls.
+pub fn Layout.batches_of(self, tile: Tile) -> List<Batch> {
+  claim shares_out(result, @cell.indexes_onto(@walls, tile.corners))
+
+  reach = Bounds.around(tile.corners.map(corner => corner.turned(@start.turn)))
+  @judged(tile, reach, @cell.indexes_onto(@walls, tile.corners))
+}
+
+// Visits the corners of each copy that's on the floor.
+pub fn Layout.each_copy_of<E>(self, tile: Tile, visit: fn([Point]) fails E) {
+  for batch in @batches_of(tile) {
+    if batch.fit is :left_out { continue }
+    @cell.each_shift_among(batch.indexes, shift => visit(@copy_at(tile, shift)))
+  }
+}
+
+// `reach` is the tile's bounds once it's turned.
+fn Layout.judged(self, tile: Tile, reach: Bounds, indexes: Bounds) -> List<Batch> {
+  claim shares_out(result, indexes)
+
+  // A copy's corners are rounded once, and these bounds twice.
+  shifts = Bounds.around(indexes.corners().map(index => @placed(@cell.shift_to(index))))
+  bounds = Bounds { low: shifts.low.plus(reach.low), high: shifts.high.plus(reach.high) }.widened(2)
+  if @plan.common_fit(bounds) is some(fit) { return [Batch { indexes, fit }] }
+
+  (first, second) = halves(@cell, indexes)
+    else return [Batch { indexes, fit: @plan.fit(@copy_at(tile, @cell.shift_to(indexes.low))) }]
+
+  @judged(tile, reach, first) + @judged(tile, reach, second)
+}
+
+// Cuts across the side that's longer on the floor, unless there's only one copy.
+fn halves(cell: Cell, indexes: Bounds) -> (Bounds, Bounds)? {
+  claim (result is none) == (indexes.low == indexes.high)
+
+  (low, high) = (indexes.low, indexes.high)
+  if low == high { return none }
+  size = high.minus(low)
+  is_wider = F64(size.x) * cell.short.vector().length() > F64(size.y) * cell.long.vector().length()
+  if is_wider {
+    x = low.x + size.x / 2
+    (Bounds { low, high: Point { ..high, x } }, Bounds { low: Point { ..low, x: x + 1 }, high })
+  } else {
+    y = low.y + size.y / 2
+    (Bounds { low, high: Point { ..high, y } }, Bounds { low: Point { ..low, y: y + 1 }, high })
+  }
+}
+
+// A copy is shifted before it's turned. Turning the repeat vectors would round them, and that error
+// would grow with each repeat, and depend on how they're written.
+fn Layout.copy_at(self, tile: Tile, shift: Point) -> List<Point> {
+  tile.corners.map(corner => @placed(corner.plus(shift)))
+}
+
+fn Layout.placed(self, point: Point) -> Point { point.turned(@start.turn).plus(@start.place) }
