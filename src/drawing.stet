@@ -4,6 +4,7 @@ import markup
 import ./floor { Floor }
 import ./geometry { Bounds, Point, origin }
 import ./lengths { show }
+import ./pattern { hex }
 
 // The picture's longer side, in pixels. Everything inside it is in millimeters.
 const picture_pixels = 900
@@ -42,6 +43,3 @@ fn polygon(corners: [Point], color: Color) -> Html {
   points = corners.map(corner => "{corner}").join(" ")
   "<polygon points=\"{points}\" fill=\"{hex(color)}\"/>"
 }
-
-// A Color prints with its opacity, which some SVG readers don't accept.
-fn hex(color: Color) -> Text { "#{(color.rgba >> 8).hex(6)}" }

@@ -18,9 +18,12 @@ pub fn parse(text: Str) -> Length? {
   (millimeters * F64(millimeter)).round().to_int(-max_length, max_length)
 }
 
+// The whole micrometers that `show` writes.
+pub fn as_shown(nanometers: Int) -> Int { (nanometers + 500).floor_div(1000) }
+
 // Writes a length in millimeters, to three places at most.
 pub fn show(nanometers: Int) -> Text {
-  Millimeters.units((nanometers + 500).floor_div(1000)).text().without_trailing_zeros()
+  Millimeters.units(as_shown(nanometers)).text().without_trailing_zeros()
 }
 
 expect parse("-12.5") == -12_500_000

@@ -94,3 +94,6 @@ fn parse_color(word: Str) -> Color {
   if colors.parse(word) is some(color) and color.alpha() == 255 { return color }
   fail BadLine { message: "`{word}` isn't a solid color, such as teal or #1f6f78" }
 }
+
+// A Color prints with its opacity, which some SVG readers don't accept.
+pub fn hex(color: Color) -> Text { "#{(color.rgba >> 8).hex(6)}" }

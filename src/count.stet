@@ -1,0 +1,77 @@
+// Counts the tiles on a room's floor, and lists the slivers.
+import colors { Color }
+import printf
+import ./cutting { Percent, Remnant }
+import ./floor { Floor }
+import ./layout { Batch, Layout }
+import ./lengths { as_shown }
+import ./pattern { hex }
+import ./room { Room }
+
+pub const default_sliver_limit = 25
+
+// Tiles of one kind are ordered together.
+data Kind { shape: Text, color: Color }
+
+fn Kind.label(self) -> Text { "{printf.replace_control_chars(@shape)} {hex(@color)}" }
+
+data Tally { whole: Int = 0, cut: Int = 0 }
+
+fn Tally.add(edit self, batch: Batch) {
+  // A tile on the floor is counted once, as whole or as cut.
+  claim @whole == old @whole + if batch.fit is :whole { batch.size() } else { 0 }
+  claim @cut == old @cut + if batch.fit is :cut(_) { batch.size() } else { 0 }
+
+  match batch.fit {
+    :left_out => {}
+    :whole => @whole += batch.size()
+    :cut(_) => @cut += batch.size()
+  }
+}
+
+fn Tally.line(self, label: Str) -> Text { "{label}: {@whole} whole, {@cut} cut" }
+
+data KindCount { tally: Tally = Tally {}, slivers: List<Remnant> = [] }
+
+// A cut tile is a sliver if what's left is under the limit.
+pub fn lines(floor: Floor, room: Room, sliver_limit: Percent) -> List<Text> {
+  layout = Layout.of(floor, room)
+  var counts = Map<Kind, KindCount>(), total = Tally {}
+  for tile in floor.pattern.tiles {
+    edit count = counts.get_or_insert(Kind { shape: tile.shape, color: tile.color }, KindCount {})
+    for batch in layout.batches_of(tile) {
+      count.tally.add(batch)
+      total.add(batch)
+
+      // A batch that's cut has only one tile.
+      if batch.fit is :cut(remnant) and remnant.percent < sliver_limit {
+        count.slivers.push(remnant)
+      }
+    }
+  }
+
+  counts.map((kind, count) => count.tally.line(kind.label()))
+    + [total.line("total")]
+    + sliver_lines(counts)
+}
+
+// Slivers of one kind with the same box go by their percentage, so that the motif's order can't
+// matter.
+fn sliver_lines(counts: Map<Kind, KindCount>) -> List<Text> {
+  kinds = counts.keys()
+  var slivers = List<(Int, Remnant)>()
+  for i, kind in kinds {
+    slivers.append(counts[kind].slivers.map(remnant => (i, remnant)))
+  }
+
+  slivers.sort_by(((i, remnant)) => (place_as_shown(remnant), i, remnant.percent))
+  slivers.map(((i, remnant)) => {
+    (low, high) = (remnant.bounds.low, remnant.bounds.high)
+    "sliver: {kinds[i].label()}, {remnant.percent}% left, from {low} to {high}"
+  })
+}
+
+fn place_as_shown(remnant: Remnant) -> (Int, Int, Int, Int) {
+  (low, high) = (remnant.bounds.low, remnant.bounds.high)
+  (as_shown(low.y), as_shown(low.x), as_shown(high.y), as_shown(high.x))
+}
