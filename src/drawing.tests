@@ -1,5 +1,7 @@
+import ./count
 import ./floor { check }
 import ./pattern
+import ./room as rooms
 
 type Place = Int where -40 <= it <= 40
 type Extent = Int where 1 <= it <= 40
@@ -92,4 +94,65 @@ test "each tile of a slanted motif is drawn in its own color, right up to the pa
   }
 
   expect close.has_all(drawn)
+}
+
+fn room_picture(tiles: Str, hall: Str) -> Text {
+  var lines = List<Text>()
+  draw_room(check(pattern.parse(tiles)), rooms.parse(hall), line => lines.push(line.xml()))
+  lines.join("\n")
+}
+
+const squares = "joint 2\nrepeat 100,0 0,100\nshape s 0,0 98,0 98,98 0,98\ntile s at 0,0 color teal"
+
+test "a room is framed, masked and outlined, and a tile with only a hairline on it isn't drawn" {
+  hall = """
+    walls -100,50 200,50 200,100.005 -100,100.005
+    fixture -1,0 99,0 99,200 -1,200
+    fixture 110,60 110,70 120,60
+    """
+
+  expect room_picture(squares, hall) == """
+    <svg xmlns="http://www.w3.org/2000/svg" width="900" height="151" viewBox="-100 50 300 50.005">
+    <mask id="floor" maskUnits="userSpaceOnUse" x="-100" y="50" width="300" height="50.005">
+    <path d="M -100,50 L 200,50 L 200,100.005 L -100,100.005 Z" fill="white"/>
+    <path d="M -1,0 L 99,0 L 99,200 L -1,200 Z M 120,60 L 110,70 L 110,60 Z" fill="black"/>
+    </mask>
+    <g mask="url(#floor)">
+    <rect x="-100" y="50" width="300" height="50.005" fill="#c8c2b6"/>
+    <polygon points="-100,0 -2,0 -2,98 -100,98" fill="#008080"/>
+    <polygon points="100,0 198,0 198,98 100,98" fill="#008080"/>
+    </g>
+    <path d="M -100,50 L 200,50 L 200,100.005 L -100,100.005 Z M -1,0 L 99,0 L 99,200 L -1,200 Z M 120,60 L 110,70 L 110,60 Z" fill="none" stroke="#222222" stroke-width="0.5"/>
+    </svg>
+    """
+}
+
+test "a room's tiles are drawn where the start puts them" {
+  expect room_picture(squares, "walls 0,0 50,0 0,50\nstart 60,-10 turn 90")
+    .contains(`<polygon points="60,-10 60,88 -38,88 -38,-10" fill="#008080"/>`)
+}
+
+test "a room's drawing has as many tiles of each color as its count" (
+  x: Place,
+  y: Place,
+  turn: u8,
+) {
+  set_time_limit(120s)
+  var tiles = "joint 0\nrepeat 12,3 -3,9"
+  for i, (color, corners) in motif() {
+    tiles += "\nshape s{i} {listed(corners)}\ntile s{i} at 0,0 color {color}"
+  }
+
+  hall = "walls 0,0 40,0 40,15 20,15 10,35\nfixture 5,5 25,5 25,40\nstart {x},{y} turn {turn}"
+  polygons = room_picture(tiles, hall)
+    .lines()
+    .filter(line => line.starts_with("<polygon"))
+    .map(line => Text(line))
+  expect Set.of(polygons).size == polygons.size
+
+  report = count.lines(check(pattern.parse(tiles)), rooms.parse(hall), 0)
+  for i, (color, _) in motif() {
+    counted = report[i].words().filter_map(word => word.to_int()).sum()
+    expect polygons.count(polygon => polygon.contains(color)) == counted
+  }
 }
