@@ -8,11 +8,13 @@ const squares = """
   tile square at 1,1 color teal
   """
 
+const hall = "walls 0,0 12,0 12,10 0,10\nfixture 20,0 30,0 30,9\nstart 0,0 turn 90"
+
 fn with_tool(scene: fn()) {
   scenarios.run(
     main,
     autostart: false,
-    files: [("good", squares), ("bad", squares.replace("joint 2", "joint 1"))],
+    files: [("good", squares), ("bad", squares.replace("joint 2", "joint 1")), ("hall", hall)],
     scene,
   )
 }
@@ -77,5 +79,77 @@ test "a file that can't be read isn't a rejection" with scenarios {
   with_tool(() => {
     expect run_command("x")
       == CommandResult { exit_code: 2, stderr: "tiles: \"x\": no such file or folder\n" }
+  })
+}
+
+const tally = """
+  square #008080: 1 whole, 1 cut
+  total: 1 whole, 1 cut
+  sliver: square #008080, 13% left, from 11,1 to 12,9
+
+  """
+
+test "a room is counted or drawn" with scenarios {
+  with_tool(() => {
+    expect run_command("good --room hall --count") == CommandResult { stdout: tally }
+    expect run_command("good --room - --count", input: hall) == CommandResult { stdout: tally }
+    expect run_command("- --room hall --count -o out", input: squares) == CommandResult {}
+    expect read_file("out") == tally
+    expect not run_command("good --room hall --count --sliver 13").stdout.contains("sliver")
+    expect run_command("good --room hall").stdout.contains(`viewBox="0 0 12 10"`)
+    expect run_command("good --room hall --count --check -o hall") == CommandResult {}
+    expect run_command("good --room hall --count -o missing/out").exit_code == 3
+  })
+}
+
+test "a room's bad lines come after the pattern's problems" with scenarios {
+  options = each("", " --count", " --check")
+  with_tool(() => {
+    write_file("crossed", "start 0,0\nwalls 0,0 300,200 300,0 0,200\nstart 1,1\n")
+    problems = """
+      crossed:2: the edge from 0,0 to 300,200 runs into the one from 300,0 to 0,200
+      crossed:3: the start was already given on line 1
+
+      """
+
+    expect run_command("good --room crossed{options}")
+      == CommandResult { exit_code: 1, stderr: problems }
+    expect run_command("bad --room crossed{options}")
+      == CommandResult { exit_code: 1, stderr: run_command("bad").stderr + problems }
+    expect run_command("- --room crossed{options}", input: "{squares}\ngrout")
+      == CommandResult { exit_code: 1, stderr: "-:5: expected `grout COLOR`\n" + problems }
+  })
+}
+
+test "a pattern is rejected even in a room that's within one tile" with scenarios {
+  with_tool(() => {
+    write_file("closet", "walls 2,2 8,2 8,8 2,8")
+    expect run_command("bad --room closet --count") == run_command("bad")
+    expect run_command("bad --room closet") == run_command("bad")
+  })
+}
+
+test "a wrong command line for a room exits with 2, and changes nothing" with scenarios {
+  (command, message) = each(
+    ("good --count", "--count needs --room"),
+    ("good --count --check", "--count needs --room"),
+    ("good --room hall --sliver 25", "--sliver needs --count"),
+    ("good --room hall --count --sliver 101", "--sliver"),
+    ("good --room hall --count --sliver -1", "--sliver"),
+    ("good --room hall --count --sliver 2.5", "--sliver"),
+    ("good --room hall --width 5", "can't be used with --room"),
+    ("good --room hall --height 5", "can't be used with --room"),
+    ("- --room -", "can't both be standard input"),
+    ("good --room x", "no such file"),
+    ("bad --room x --check", "no such file"),
+    ("good --room hall -o hall", "the drawing would overwrite the room"),
+    ("good --room - --count -o hall", "the count would overwrite the room"),
+    ("good --room hall --count -o good", "the count would overwrite the pattern"),
+  )
+
+  with_tool(() => {
+    refused = run_command(command, input: hall)
+    expect refused.exit_code == 2 and refused.stdout == "" and refused.stderr.contains(message)
+    expect read_file("good") == squares and read_file("hall") == hall
   })
 }
