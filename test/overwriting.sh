@@ -40,4 +40,22 @@ do
   }
 done
 
+# So does a room.
+echo 'walls 0,0 500,0 0,500' > plan
+for command in \
+  '"$PROGRAM" pattern --room room' \
+  '"$PROGRAM" pattern --room - --count < room' \
+  'cat room | "$PROGRAM" pattern --room /dev/stdin'
+do
+  for out in room room-link; do
+    cp plan room
+    ln -sf room room-link
+    eval "$command"' -o "$out"' 2> err
+    if [ $? != 2 ] || ! cmp -s plan "$out" || ! grep -q 'would overwrite the room' err; then
+      echo "$command -o $out: expected a refusal, and the room as it was"
+      status=1
+    fi
+  done
+done
+
 exit $status

@@ -1,0 +1,41 @@
+#!/usr/bin/env python3
+"""Has the built program, $PROGRAM, count and draw large rooms, which should take seconds."""
+import cmath
+import math
+import os
+import re
+import subprocess
+
+SECONDS = 40  # Each takes a second or two.
+
+with open("mosaic", "w") as file:
+    file.write("joint 2\nrepeat 24,0 0,24\nshape s 0,0 22,0 22,22 0,22\ntile s at 0,0 color teal\n")
+
+
+def check_room(room):
+    """Gives the numbers of whole and cut tiles, which between them are all that's drawn."""
+    command = [os.environ["PROGRAM"], "mosaic", "--room", "-"]
+    report, drawing = (
+        subprocess.run(command + options, input=room.encode(), capture_output=True, check=True, timeout=SECONDS).stdout
+        for options in (["--count"], [])
+    )
+    whole, cut = map(int, re.search(rb"total: (\d+) whole, (\d+) cut", report).groups())
+    assert drawing.count(b"<polygon") == whole + cut
+    return whole, cut
+
+
+hall = "walls 0,0 20000,0 20000,20000 0,20000\n"
+assert check_room(hall) == (833 * 833, 2 * 833 + 1)
+
+# Each post covers one tile, and a corner or a side of the eight around it.
+posts = [(x - 9, y - 9) for x in range(240, 19300, 480) for y in range(240, 19300, 480)]
+fixtures = "".join(f"fixture {x},{y} {x + 40},{y} {x + 40},{y + 40} {x},{y + 40}\n" for x, y in posts)
+assert check_room(hall + fixtures) == (833 * 833 - 9 * len(posts), 2 * 833 + 1 + 8 * len(posts))
+
+circle = (cmath.rect(10_000, math.tau * i / 10_000) for i in range(10_000))
+whole, cut = check_room("start 5,7 turn 31\nwalls " + " ".join(f"{p.real:.3f},{p.imag:.3f}" for p in circle))
+assert whole < math.pi * (10_000 / 24) ** 2 < whole + cut < whole + 4000
+
+# The box around this corridor holds 70 million tiles.
+whole, cut = check_room("walls 0,0 100,0 200100,200000 200000,200000")
+assert whole < 100 * 200_000 / 24**2 < whole + cut
