@@ -46,6 +46,7 @@
 - A part of a tile is as wide as the widest circle that fits in it, as a gap is. But a hairline is
   still one where it forks, or turns a corner of 30° or more, though a wider circle fits there.
 - A sliver's box leaves out the parts up to 0.01 mm wide, even those that are joined to the rest. It
-  does include the tip of a wider part that tapers. Its percentage is of all the area that's left.
+  does include the tip of a wider part that tapers, and may include a stub under 0.02 mm long. Its
+  percentage is of all the area that's left.
 - A tile with no part over 0.01 mm wide, on the floor or off it, is whole if most of its outline is
   on the floor, and otherwise left out.

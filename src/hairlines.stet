@@ -38,9 +38,7 @@ pub fn bounds_without(border: [Edge], is_inside: fn(Point) -> Bool) -> Bounds? {
     for (from, to) in track.runs_between(obstacles) {
       // Beside a very fine hairline, the circle is clear of the edges because it's beyond them.
       if is_inside(track.point_at((from.center + to.center) / 2.0, standoff)) {
-        ends.extend(
-          [from, to].map(stop => track.point_at(stop.reach.clamp(0.0, track.length), 0.0))
-        )
+        ends.extend([from, to].map(stop => track.end_at(stop.reach)))
       }
     }
   }
@@ -58,6 +56,13 @@ fn Track.along(edge: Edge) -> Track {
 
 fn Track.point_at(self, along: F64, inward: F64) -> Point {
   @start.plus(Point.nearest_to(@heading.scale(along) + vec2(-@heading.y, @heading.x).scale(inward)))
+}
+
+// The point of the edge that a part reaches. An overrun may stop it just short of a real corner.
+fn Track.end_at(self, reach: F64) -> Point {
+  corner = if reach < @length / 2.0 { 0.0 } else { @length }
+  is_at_corner = reach < overrun or reach > @length - overrun
+  @point_at(if is_at_corner { corner } else { reach }, 0.0)
 }
 
 // Gives x along the track, and y inward from it.

@@ -54,3 +54,6 @@ test box_of {
   "0,0 0.002,-0.002 10,-0.002 10,10 0,10"             => "0,-0.002 10,10"
   "0,0 10,0 10,9.995 90,9.995 90,0 100,0 100,10 0,10" => "0,0 100,10"
 }
+
+// The overrun of the edge before the inside corner stops the circle short of the corner after it.
+expect box_of("-75,87.5 -76.295,90.738 -80.0022,90.0066 -80,90") == "-80.002,87.5 -75,90.738"
