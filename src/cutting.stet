@@ -27,7 +27,7 @@ pub fn Plan.of(room: Room) -> Plan {
 
 // The fit of any tile within the bounds, unless the floor's border runs through them.
 pub fn Plan.common_fit(self, bounds: Bounds) -> Fit? {
-  if not @border_within(bounds).is_empty() { return none }
+  if @index.any_meeting(bounds, i => @border[i].edge.line_meets_bounds(bounds)) { return none }
   if @region.has(bounds.low) { :whole } else { :left_out }
 }
 

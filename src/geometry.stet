@@ -97,13 +97,10 @@ pub fn Edge.side_of(self, point: Point) -> i128 { @direction().cross(point.minus
 
 // Whether the endless line through this edge crosses or touches the bounds.
 pub fn Edge.line_meets_bounds(self, bounds: Bounds) -> Bool {
-  falling = Edge { from: bounds.low, to: bounds.high }
-  rising = Edge {
-    from: Point { x: bounds.low.x, y: bounds.high.y },
-    to: Point { x: bounds.high.x, y: bounds.low.y },
-  }
-
-  @line_meets(falling) or @line_meets(rising)
+  // It would cross the diagonal that slopes the other way.
+  (low, high, direction) = (bounds.low, bounds.high, @direction())
+  if (direction.x > 0) != (direction.y > 0) { return @line_meets(Edge { from: low, to: high }) }
+  @line_meets(Edge { from: Point { x: low.x, y: high.y }, to: Point { x: high.x, y: low.y } })
 }
 
 // Whether `other` crosses or touches the endless line through this edge.

@@ -22,6 +22,11 @@ pub fn Index.each_meeting(self, target: Bounds, visit: fn(Size)) {
   @each_where(bounds => bounds.meets(target), visit)
 }
 
+// Whether a box that meets the target is wanted, by its position. It stops at the first.
+pub fn Index.any_meeting(self, target: Bounds, is_wanted: fn(Size) -> Bool) -> Bool {
+  @root is some(tree) and tree.any_meeting(target, is_wanted)
+}
+
 // Halves the entries again and again, each time across the longer side of their bounds.
 fn Tree.of(edit entries: [Entry]) -> Tree {
   if entries is [only] { return :leaf(only) }
@@ -43,5 +48,13 @@ fn Tree.each_where(self, is_wanted: fn(Bounds) -> Bool, visit: fn(Size)) {
     :branch(bounds, halves) => if is_wanted(bounds) {
       for half in halves { half.each_where(is_wanted, visit) }
     }
+  }
+}
+
+fn Tree.any_meeting(self, target: Bounds, is_wanted: fn(Size) -> Bool) -> Bool {
+  match self {
+    :leaf(entry) => entry.bounds.meets(target) and is_wanted(entry.position)
+    :branch(bounds, halves) =>
+      bounds.meets(target) and halves.any(half => half.any_meeting(target, is_wanted))
   }
 }

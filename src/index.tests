@@ -13,4 +13,5 @@ test "each box that meets the target is found once" (all: List<Corners>, target:
   Index.of(boxes).each_meeting(box(target), position => found.push(position))
   expect found.sorted()
     == List.filled_by(boxes.size, i => i).filter(i => boxes[i].meets(box(target)))
+  expect Index.of(boxes).any_meeting(box(target), i => i % 2 == 1) == found.any(i => i % 2 == 1)
 }

@@ -5,8 +5,17 @@ import ./geometry { Bounds, Edge, Point }
 import ./index { Index }
 
 // A spot's depth is how many times the edges go clockwise around it. It's 1 in the region, and
-// less outside.
-pub type Region { edges: List<Edge>, index: Index }
+// less outside. The index is of whole rings, since one that's far from a spot can't change its
+// depth.
+pub type Region { rings: List<Ring>, index: Index }
+
+// The edges of the outline, or of a hole.
+type Ring { edges: List<Edge>, index: Index }
+
+fn Ring.of(corners: [Point]) -> Ring {
+  edges = geometry.edges(corners)
+  Ring { edges, index: Index.of(edges.map(edge => edge.bounds())) }
+}
 
 // A part of an edge, between two shares of its length.
 pub data Stretch { edge: Edge, from: F64 = 0.0, to: F64 = 1.0 }
@@ -19,8 +28,10 @@ data Step { at: F64, change: Int }
 // What's inside the outline and outside every hole. They all run clockwise, and may cross each
 // other.
 pub fn Region.of(outline: [Point], holes: [List<Point>]) -> Region {
-  edges = geometry.edges(outline) + holes.flat_map(hole => geometry.edges(hole.reversed()))
-  Region { edges, index: Index.of(edges.map(edge => edge.bounds())) }
+  Region {
+    rings: [Ring.of(outline)] + holes.map(hole => Ring.of(hole.reversed())),
+    index: Index.of([Bounds.around(outline)] + holes.map(hole => Bounds.around(hole))),
+  }
 }
 
 // A point on the border may go either way.
@@ -33,8 +44,10 @@ pub fn Region.has(self, point: Point) -> Bool {
 // other, only the first is kept.
 pub fn Region.border(self) -> List<Stretch> {
   var border = List<Stretch>()
-  for i, edge in @edges {
-    border.append(divided(Stretch { edge }, @steps_along(edge, i)).inside)
+  for i, ring in @rings {
+    for edge in ring.edges {
+      border.append(divided(Stretch { edge }, @steps_along(edge, i)).inside)
+    }
   }
 
   border
@@ -47,13 +60,19 @@ pub fn Region.divide(self, edge: Edge) -> Division {
 
 // The parts of a stretch that have the region on both sides.
 pub fn Region.surrounded(self, stretch: Stretch) -> List<Stretch> {
-  divided(stretch, @steps_along(stretch.edge, @edges.size)).inside
+  divided(stretch, @steps_along(stretch.edge, @rings.size)).inside
 }
 
-// How the depth changes on the inner side of the endless line through an edge. The region's first
-// `rivals` edges each take 1 from it, wherever they run along that line in the same direction.
+// Steps that add up to the depth on the inner side of an edge. Each of the first `rivals` rings
+// also takes 1 from it, wherever it runs along the edge in the same direction.
 fn Region.steps_along(self, edge: Edge, rivals: Size) -> List<Step> {
   var steps = List<Step>()
+  @index.each_meeting(edge.bounds(), i => @rings[i].add_steps(edit steps, edge, i < rivals))
+  steps
+}
+
+// The steps are along the endless line through the edge.
+fn Ring.add_steps(self, edit steps: List<Step>, edge: Edge, is_rival: Bool) {
   @index.each_where(
     bounds => edge.line_meets_bounds(bounds),
     i => {
@@ -62,7 +81,7 @@ fn Region.steps_along(self, edge: Edge, rivals: Size) -> List<Step> {
       if (from_side > 0) != (to_side > 0) {
         at = F64(other.side_of(edge.from)) / F64(to_side - from_side)
         steps.push(Step { at, change: if from_side > 0 { 1 } else { -1 } })
-      } else if i < rivals and from_side == 0 and to_side == 0 {
+      } else if is_rival and from_side == 0 and to_side == 0 {
         (from, to) = (share_at(edge, other.from), share_at(edge, other.to))
         if from < to {
           steps.extend([Step { at: from, change: -1 }, Step { at: to, change: 1 }])
@@ -70,8 +89,6 @@ fn Region.steps_along(self, edge: Edge, rivals: Size) -> List<Step> {
       }
     },
   )
-
-  steps
 }
 
 fn share_at(edge: Edge, point: Point) -> F64 {
