@@ -27,6 +27,8 @@ pub fn Plan.of(room: Room) -> Plan {
 
 // The fit of any tile within the bounds, unless the floor's border runs through them.
 pub fn Plan.common_fit(self, bounds: Bounds) -> Fit? {
+  claim result is not some(:cut(_))
+
   if @index.any_meeting(bounds, i => @border[i].edge.line_meets_bounds(bounds)) { return none }
   if @region.has(bounds.low) { :whole } else { :left_out }
 }

@@ -24,6 +24,13 @@ pub spec fn shares_out(batches: [Batch], indexes: Bounds) -> Bool {
   }
 }
 
+// Whether each cut tile has a batch to itself, and so a remnant of its own.
+pub spec fn cuts_singly(batches: [Batch]) -> Bool {
+  every batch in batches {
+    if batch.fit is :cut(_) { batch.indexes.low == batch.indexes.high }
+  }
+}
+
 pub fn Batch.size(self) -> Int {
   (@indexes.high.x - @indexes.low.x + 1) * (@indexes.high.y - @indexes.low.y + 1)
 }
@@ -37,6 +44,7 @@ pub fn Layout.of(floor: Floor, room: Room) -> Layout {
 // The copies of a tile that might reach inside the walls.
 pub fn Layout.batches_of(self, tile: Tile) -> List<Batch> {
   claim shares_out(result, @cell.indexes_onto(@walls, tile.corners))
+  claim cuts_singly(result)
 
   reach = Bounds.around(tile.corners.map(corner => corner.turned(@start.turn)))
   @judged(tile, reach, @cell.indexes_onto(@walls, tile.corners))
@@ -53,6 +61,7 @@ pub fn Layout.each_copy_of<E>(self, tile: Tile, visit: fn([Point]) fails E) {
 // `reach` is the tile's bounds once it's turned.
 fn Layout.judged(self, tile: Tile, reach: Bounds, indexes: Bounds) -> List<Batch> {
   claim shares_out(result, indexes)
+  claim cuts_singly(result)
 
   // A copy's corners are rounded once, and these bounds twice.
   shifts = Bounds.around(indexes.corners().map(index => @placed(@cell.shift_to(index))))
@@ -67,7 +76,14 @@ fn Layout.judged(self, tile: Tile, reach: Bounds, indexes: Bounds) -> List<Batch
 
 // Cuts across the side that's longer on the floor, unless there's only one copy.
 fn halves(cell: Cell, indexes: Bounds) -> (Bounds, Bounds)? {
+  require indexes.low.x <= indexes.high.x, indexes.low.y <= indexes.high.y
   claim (result is none) == (indexes.low == indexes.high)
+  claim if result is some((first, second)) {
+    every index: Point {
+      holds(indexes, index) == (holds(first, index) or holds(second, index))
+        and not (holds(first, index) and holds(second, index))
+    }
+  }
 
   (low, high) = (indexes.low, indexes.high)
   if low == high { return none }
