@@ -1,16 +1,17 @@
 # tiles
 
 Reads a repeating floor pattern, checks that its tiles and grout leave no gaps or overlaps, and draws
-a patch of the floor as SVG.
+a patch of the floor as SVG. It can also lay the pattern in a room, and count its tiles.
 
     stet build -o tmp/tiles
     tmp/tiles examples/octagons.tiles -o tmp/octagons.svg
     tmp/tiles examples/herringbone.tiles --width 2400 --height 1800 > tmp/room.svg
     tmp/tiles examples/cubes.tiles --check
+    tmp/tiles examples/octagons.tiles --room examples/kitchen.room -o tmp/kitchen.svg
 
 The patch starts at 0,0, and shows about four repeats unless you give its size in millimeters. The
-file `-` is standard input. The exit code is 0 if the pattern passes, 1 if it's rejected, 2 for a
-wrong command line or an unreadable file, and 3 if the drawing can't be written.
+file `-` is standard input. The exit code is 0 if the pattern passes, 1 if it or the room is
+rejected, 2 for a wrong command line or an unreadable file, and 3 if the output can't be written.
 
 ## Writing a pattern
 
@@ -85,11 +86,61 @@ With a joint, these are refused:
 A point between two finely divided curves, as on a fish-scale tile, may be refused too, since the
 joints curve away from its miter.
 
+## Laying it in a room
+
+`--room FILE` reads a second file, with numbers, points and comments as in a pattern. This is
+examples/kitchen.room:
+
+    // An L-shaped kitchen, with an island and a boxed-in pipe.
+    walls 0,0 2400,0 2400,1200 1600,1200 1600,1800 0,1800
+    fixture 600,600 1200,600 1200,1000 600,1000
+    fixture -50,-50 150,-50 150,150 -50,150
+    start 85,100
+
+| Line | Meaning |
+|-|-|
+| `walls X,Y X,Y X,Y ...` | Where the tiles end. Give it exactly once. |
+| `fixture X,Y X,Y X,Y ...` | Something that's left untiled. It may touch or cross the walls and other fixtures, or lie outside. |
+| `start X,Y [turn DEGREES]` | Turns the whole pattern clockwise about its 0,0, and puts that point at X,Y. Leave it out for 0,0, unturned. |
+
+The lines come in any order, and outlines follow the rules for a shape's corners. The floor is what's
+inside the walls and outside every fixture. A room's bad lines are reported after the pattern's
+problems, and `--check` reads both files. Either file may be `-`, but not both.
+
+The drawing frames the walls, so it takes no `--width` or `--height`. It shows tiles and grout only on
+the floor, and a thin dark line for the walls and fixtures. `--count` gives this in its place:
+
+    $ tmp/tiles examples/octagons.tiles --room examples/kitchen.room --count
+    octagon #f3ecdc: 63 whole, 52 cut
+    dot #1f4e5f: 89 whole, 1 cut
+    total: 152 whole, 53 cut
+    sliver: octagon #f3ecdc, 16% left, from 2329,0 to 2400,96
+    sliver: dot #1f4e5f, 0% left, from 81.657,150 to 84.343,151.343
+    sliver: octagon #f3ecdc, 12% left, from 2329,1120 to 2400,1200
+    sliver: octagon #f3ecdc, 12% left, from 0,1732 to 81,1800
+    sliver: octagon #f3ecdc, 13% left, from 1513,1732 to 1600,1800
+
+- Each pair of shape and color has a line, in the order that the pattern first lays them.
+- A tile is judged at its real size, without grout. It's left out if none of it is on the floor, whole
+  if all of it is, and otherwise one cut tile, even if it's pierced or split. A part up to 0.01 mm
+  wide, on or off the floor, is put down to rounding.
+- A cut tile is a sliver if under 25% of it is left, to the nearest percent with halves going up.
+  `--sliver PERCENT` sets another limit, from 0 to 100. Slivers don't change the exit code.
+- A sliver's line gives the top left and bottom right of the box around what's left. They're listed
+  from top to bottom, and then from left to right.
+
+A 20 m square hall of 22 mm mosaic is drawn in a second or two. The time to count goes by the number
+of cut tiles, and by how many walls are in line with each. A star of 500 long spikes in that hall
+takes over two minutes.
+
 ## What's left out
 
 - The drawing is one `<rect>` of grout and a `<polygon>` for each tile, in flat, solid colors. It has
-  no paths, `<pattern>` fills, textures, shading, labels or outline of the cell. A rejected pattern
-  isn't drawn.
+  no `<pattern>` fills, textures, shading, labels or outline of the cell. A rejected pattern isn't
+  drawn.
+- A room adds a `<path>` for its outlines, and a `<mask>` that hides what's off the floor. So a cut
+  tile is still a whole polygon in the file.
+- The count has no allowance for breakage, and doesn't reuse an offcut for another cut tile.
 - Tiles have no curved edges, holes or mirroring, and all joints have one width.
 - A number is at most 1,000,000 mm either way, and one tile may reach across at most 1,000 cells.
 
@@ -110,8 +161,12 @@ Proved, whenever the code runs to its end:
 - The cell that's searched makes exactly the copies that the repeat vectors do, however they're
   written, and has their area. Repeating a point moves it by whole cells of the grid. Vectors are only
   said to span no cell if they're parallel, or put a copy within 0.01 mm of the motif.
-- The call that prints or saves the drawing is only made after the check has passed. A rejection
-  exits with 1, even with `--check`.
+- The call that prints or saves the drawing or the count is only made after the check has passed, and
+  never after a room was rejected. A rejection of either exits with 1, even with `--check`.
+- In a room, a tile's copies are judged in batches. Each copy in the range that's tried is in exactly
+  one batch, and a cut tile has one to itself. Adding a batch to a tally adds its size once, to the
+  whole or the cut tiles as it was judged, or to neither if it's left out.
+- The share of a tile that's left, once it's measured, is rounded to the nearest percent, halves up.
 
 Only tested:
 - **That the trapezoids are the right ones.** This is reading the file, growing the tiles, stopping
@@ -125,7 +180,11 @@ Only tested:
 - **The messages,** and so which line and tiles they name. A gap's width and place are compared with
   measured circles.
 - **The drawing.** Each polygon and its color is compared with a plain list of the tiles' copies.
-- **That the drawing is never saved over the pattern.**
+- **That a room's count is right, and that its drawing shows just those tiles.** This is reading the
+  room, choosing the range of copies, judging and measuring them, and writing the lines. Counts,
+  slivers and polygons are compared with an exact model on random rooms. Hairlines are tried at many
+  angles, and one floor is written in many ways. The mask is only tested as text.
+- **That the output is never saved over the pattern or the room.**
 - That the program always ends without a crash.
 
 Checked as the program runs: overflow, and that a rejection has at least one message.

@@ -10,7 +10,7 @@ import ./room { Room }
 
 pub const default_sliver_limit = 25
 
-// Tiles of one kind are ordered together.
+// Each kind of tile has a line in the count.
 data Kind { shape: Text, color: Color }
 
 fn Kind.label(self) -> Text { "{printf.replace_control_chars(@shape)} {hex(@color)}" }

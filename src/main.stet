@@ -23,7 +23,7 @@ data Options {
   out: cli.File?,         // save the drawing or the count here, in place of printing it
   width: PatchSide?,      // the width of floor to draw (default: about four repeats)
   height: PatchSide?,     // the height of floor to draw (default: the width)
-  room: cli.FileOrDash?,  // lay the pattern in this room, or - for standard input
+  room: cli.FileOrDash?,  // lay the pattern in this room
   count: Bool,            // count the room's tiles, in place of drawing them
   sliver: Percent?,       // list the cut tiles that have less than this left (default: 25)
   check: Bool,            // only check the pattern and any room, and output nothing

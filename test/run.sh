@@ -21,7 +21,11 @@ expect_text() {
 examples=$(dirname "$0")/../examples
 for example in "$examples"/*.tiles; do
   expect_exit 0 "$PROGRAM" "$example"
+  expect_exit 0 "$PROGRAM" "$example" --room "$examples/kitchen.room"
 done
+
+expect_exit 0 "$PROGRAM" "$examples/octagons.tiles" --room "$examples/kitchen.room" --count
+expect_text out 'total: 152 whole, 53 cut'
 
 sed 's/202,202/203,202/' "$examples/octagons.tiles" > moved.tiles
 expect_exit 1 "$PROGRAM" moved.tiles
