@@ -109,6 +109,7 @@ fn placings_on_grid(pieces: [Piece]) -> List<Placing> {
 
   var placings = List<Placing>()
   for index, piece in pieces {
+    // Every piece before this one has all its placings.
     invariant is_complete_before(pieces, placings, index, -(1 << 64), 0)
 
     (first_down, end_down) = (piece.top.floor_div(rows), piece.bottom.ceil_div(rows))
