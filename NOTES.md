@@ -1,5 +1,12 @@
 # Notes
 
+## Open questions
+- **How should a tile that reaches into several areas be counted?** It may lie across a doorway, under
+  a thin wall or where areas overlap. "The tiles to be laid there" could put it in each area's line,
+  but rule 10 counts a tile once. So it's judged against the whole floor, and goes in the line of the
+  first area that has a part of it. The total can then be less than the sum of separate files' totals,
+  which matters if the pieces on both sides of a wall can't be cut from one tile.
+
 ## Rules that must always hold
 1. A pattern that passes has no bare floor: every spot is under a tile or a joint.
 2. In a pattern that passes, no tile lies on another or crowds its joint, counting the copies.
@@ -13,9 +20,12 @@
 8. A row of teeth never lets a channel that's wider than the joint pass as grout.
 9. A gap is never reported as less than half as wide as it is, or as wider than it is at that place.
 10. Every tile on a room's floor is counted exactly once, as whole or cut, however the motif and
-    repeat vectors are written.
+    repeat vectors are written, and however many areas it reaches into.
 11. A room's drawing shows just the tiles that are counted.
 12. A room never changes the verdict on a pattern, and nothing is counted or drawn unless both pass.
+13. The pattern runs in line through all of a room's areas, from the one start.
+14. A room with one `walls` line gets the answers that it did before there were areas, with no area
+    line. With more, every area has a line, and those add up to the total.
 
 ## Other rules that a user would notice
 - A notch in a tile that's narrower than the joint is filled with grout. But if it flares, as a
@@ -50,3 +60,5 @@
   percentage is of all the area that's left.
 - A tile with no part over 0.01 mm wide, on the floor or off it, is whole if most of its outline is
   on the floor, and otherwise left out.
+- A hairline of a tile in one area doesn't put it in that area's line, unless no area has more of it
+  than hairlines.
