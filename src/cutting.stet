@@ -16,7 +16,7 @@ pub type Fit = left_out | whole | cut(Remnant)
 pub type Plan { region: Region, border: List<Stretch>, index: Index }
 
 pub fn Plan.of(room: Room) -> Plan {
-  region = Region.of(room.walls, room.fixtures)
+  region = Region.of([room.walls], room.fixtures)
   border = region.border()
   Plan {
     region,
@@ -44,7 +44,7 @@ fn Plan.border_within(self, bounds: Bounds) -> List<Stretch> {
 
 // The corners run clockwise.
 pub fn Plan.fit(self, corners: [Point]) -> Fit {
-  tile = Region.of(corners, [])
+  tile = Region.of([corners], [])
   cuts =
     rounded(@border_within(Bounds.around(corners)).flat_map(stretch => tile.surrounded(stretch)))
   sides = geometry.edges(corners).map(edge => @region.divide(edge))

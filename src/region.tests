@@ -40,7 +40,7 @@ test "a border goes once around what's inside the outline and outside every hole
 ) {
   outline = outline_of(outer) else rectangle(0, 0, 4, 4)
   holes = inner.filter_map(outline_of)
-  region = Region.of(outline, holes)
+  region = Region.of([outline], holes)
   border = rounded(region.border())
   for spot in spots() {
     is_inside = is_in(outline, spot) and not holes.any(hole => is_in(hole, spot))
@@ -54,8 +54,8 @@ test "a region's border divides a triangle into the part inside and the part out
   inner: Triangles,
 ) {
   corners = outline_of(triangle) else return
-  region = Region.of(rectangle(0, 0, 4, 3), inner.filter_map(outline_of))
-  cuts = rounded(region.border().flat_map(stretch => Region.of(corners, []).surrounded(stretch)))
+  region = Region.of([rectangle(0, 0, 4, 3)], inner.filter_map(outline_of))
+  cuts = rounded(region.border().flat_map(stretch => Region.of([corners], []).surrounded(stretch)))
   sides = geometry.edges(corners).map(edge => region.divide(edge))
   inside = sides.flat_map(side => rounded(side.inside)) + cuts
   outside = sides.flat_map(side => rounded(side.outside)) + cuts.map(cut => cut.reversed())
@@ -72,6 +72,43 @@ test "no border is left between holes that touch each other or the outline" {
     rectangle(2, 0, 4, 3),
     rectangle(4, 0, 5, 4),
   ]
-  border = rounded(Region.of(rectangle(0, 0, 4, 4), holes).border())
+  border = rounded(Region.of([rectangle(0, 0, 4, 4)], holes).border())
   expect border.sum(edge => edge.length()) == 10.0 * F64(lengths.millimeter)
+}
+
+test "outlines that touch or overlap make one region, whose border divides a triangle" (
+  triangle: Triangle,
+  outer: Triangles,
+  inner: Triangles,
+) {
+  set_time_limit(120s)
+  corners = outline_of(triangle) else rectangle(1, 1, 3, 3)
+  outlines = [rectangle(0, 0, 2, 1)] + outer.filter_map(outline_of)
+  holes = inner.first_items(2).filter_map(outline_of)
+  region = Region.of(outlines, holes)
+  border = region.border()
+  cuts = rounded(border.flat_map(stretch => Region.of([corners], []).surrounded(stretch)))
+  kept = geometry.edges(corners).flat_map(edge => rounded(region.divide(edge).inside)) + cuts
+  for spot in spots() {
+    is_inside =
+      outlines.any(outline => is_in(outline, spot)) and not holes.any(hole => is_in(hole, spot))
+    expect region.has(spot) == is_inside
+    expect goes_around(rounded(border), spot, is_inside)
+    expect goes_around(kept, spot, is_inside and is_in(corners, spot))
+  }
+}
+
+test "there's no border between outlines, unless a hole starts there" {
+  (left, right) = (rectangle(0, 0, 2, 4), rectangle(2, 0, 4, 4))
+  (outlines, holes, length) = each<(List<List<Point>>, List<List<Point>>, Int)>(
+    ([left, right], [], 16),
+    ([left, left, left], [], 12),
+    ([left, rectangle(1, 0, 4, 4)], [], 16),
+    ([left, right], [right], 12),
+    ([left, right], [rectangle(2, 1, 3, 2)], 20),
+    ([left, left], [left], 0),
+  )
+
+  border = rounded(Region.of(outlines, holes).border())
+  expect border.sum(edge => edge.length()) == F64(length * lengths.millimeter)
 }
