@@ -16,7 +16,7 @@ pub type Fit = left_out | whole | cut(Remnant)
 pub type Plan { region: Region, border: List<Stretch>, index: Index }
 
 pub fn Plan.of(room: Room) -> Plan {
-  region = Region.of([room.walls], room.fixtures)
+  region = Region.of(room.areas, room.fixtures)
   border = region.border()
   Plan {
     region,

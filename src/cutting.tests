@@ -8,7 +8,7 @@ const hall = "walls -500,-500 500,-500 500,500 -500,500"
 fn turned_fit(tile: Str, lines: Str, degrees: F64) -> Fit {
   room = rooms.parse(lines.replace(";", "\n"))
   plan = Plan.of(Room {
-    walls: turned(room.walls, degrees),
+    areas: room.areas.map(walls => turned(walls, degrees)),
     fixtures: room.fixtures.map(fixture => turned(fixture, degrees)),
   })
 
@@ -53,6 +53,12 @@ test "a square's fit is the same however it and its room are turned" (degrees: u
       "100%",
     ),
     ("walls 0,0 99.985,0 99.985,100 0,100; fixture 99.992,0 200,0 200,100 99.992,100", "100%"),
+    ("walls 0,0 40,0 60,100 0,100; walls 40,0 100,0 100,100 60,100", "whole"),
+    ("walls -9,-9 50,-9 50,109 -9,109; walls 50,-20 120,-20 120,120 50,120", "whole"),
+    ("walls 0,0 50,0 50,100 0,100; walls 50.01,0 100,0 100,100 50.01,100", "whole"),
+    ("walls 0,0 50,0 50,100 0,100; walls 50.011,0 100,0 100,100 50.011,100", "100%"),
+    ("walls 0,0 40,0 40,100 0,100; walls 30,0 60,0 60,100 30,100", "60%"),
+    ("{hall}; walls {square}; fixture 0,0 100,0 0,100", "50%"),
   )
 
   expect summary(turned_fit(square, lines, F64(degrees))) == expected

@@ -42,14 +42,14 @@ pub fn draw<E>(floor: Floor, size: Point, write_line: fn(Html) fails E) {
   write_line("</svg>")
 }
 
-// Draws the tiles on a room's floor, in a frame that just holds the walls.
+// Draws the tiles on a room's floor, in a frame that just holds all its areas.
 pub fn draw_room<E>(floor: Floor, room: Room, write_line: fn(Html) fails E) {
-  frame = Bounds.around(room.walls)
+  frame = Bounds.around(room.wall_corners())
   (low, size) = (frame.low, frame.high.minus(frame.low))
   (x, y, width, height) = (show(low.x), show(low.y), show(size.x), show(size.y))
 
-  // The fixtures all run clockwise, so one path fills them even where they cross.
-  (walls, fixtures) = (path_data([room.walls]), path_data(room.fixtures))
+  // The outlines all run clockwise, so one path fills them even where they cross.
+  (walls, fixtures) = (path_data(room.areas), path_data(room.fixtures))
   write_line("""
     {opening_tag(frame)}
     <mask id="floor" maskUnits="userSpaceOnUse" x="{x}" y="{y}" width="{width}" height="{height}">
@@ -71,7 +71,7 @@ pub fn draw_room<E>(floor: Floor, room: Room, write_line: fn(Html) fails E) {
   line_width = show(max(size.x, size.y) / lines_per_picture)
   write_line("""
     </g>
-    <path d="{path_data([room.walls] + room.fixtures)}" fill="none" stroke="#222222" stroke-width="{line_width}"/>
+    <path d="{path_data(room.areas + room.fixtures)}" fill="none" stroke="#222222" stroke-width="{line_width}"/>
     </svg>
     """)
 }

@@ -127,6 +127,28 @@ test "a room is framed, masked and outlined, and a tile with only a hairline on 
     """
 }
 
+test "areas are framed together, with their tiles in line and nothing between them" {
+  hall = """
+    walls 410,110 450,110 450,150
+    walls 0,0 40,0 40,50 0,50
+    walls 60,0 90,0 90,50 60,50 // This shares a tile with the last.
+    """
+
+  expect room_picture(squares, hall) == """
+    <svg xmlns="http://www.w3.org/2000/svg" width="900" height="300" viewBox="0 0 450 150">
+    <mask id="floor" maskUnits="userSpaceOnUse" x="0" y="0" width="450" height="150">
+    <path d="M 410,110 L 450,110 L 450,150 Z M 0,0 L 40,0 L 40,50 L 0,50 Z M 60,0 L 90,0 L 90,50 L 60,50 Z" fill="white"/>
+    </mask>
+    <g mask="url(#floor)">
+    <rect x="0" y="0" width="450" height="150" fill="#c8c2b6"/>
+    <polygon points="0,0 98,0 98,98 0,98" fill="#008080"/>
+    <polygon points="400,100 498,100 498,198 400,198" fill="#008080"/>
+    </g>
+    <path d="M 410,110 L 450,110 L 450,150 Z M 0,0 L 40,0 L 40,50 L 0,50 Z M 60,0 L 90,0 L 90,50 L 60,50 Z" fill="none" stroke="#222222" stroke-width="0.75"/>
+    </svg>
+    """
+}
+
 test "a room's tiles are drawn where the start puts them" {
   expect room_picture(squares, "walls 0,0 50,0 0,50\nstart 60,-10 turn 90")
     .contains(`<polygon points="60,-10 60,88 -38,88 -38,-10" fill="#008080"/>`)

@@ -7,7 +7,7 @@ import ./geometry { Bounds, Point }
 import ./pattern { Tile }
 import ./room { Room, Start }
 
-// `walls` is where those are in the pattern's own coordinates.
+// `walls` has the corners of all the areas, in the pattern's own coordinates.
 pub type Layout { cell: Cell, start: Start, plan: Plan, walls: List<Point> }
 
 // Copies of a tile that all have the same fit, by the indexes of their shifts.
@@ -37,7 +37,7 @@ pub fn Batch.size(self) -> Int {
 
 pub fn Layout.of(floor: Floor, room: Room) -> Layout {
   start = room.start
-  walls = room.walls.map(corner => corner.minus(start.place).turned(-start.turn))
+  walls = room.wall_corners().map(corner => corner.minus(start.place).turned(-start.turn))
   Layout { cell: floor.cell, start, plan: Plan.of(room), walls }
 }
 

@@ -65,7 +65,7 @@ test "every copy on the floor is laid once, however the motif and repeat are wri
       for j in -11..=11 {
         corners = geometry.shifted(tile.corners, first.times(i).plus(second.times(j)))
           .map(corner => corner.turned(F64(turn)).plus(point(x, y)))
-        if not Bounds.around(corners).meets(Bounds.around(room.walls)) { continue }
+        if not Bounds.around(corners).meets(Bounds.around(room.wall_corners())) { continue }
         fit = plan.fit(corners)
         if fit is not :left_out { expected.push("{corners} {fit}") }
       }
@@ -81,7 +81,7 @@ test "a turned pattern doesn't drift in a kilometer" {
   )
   block = Bounds { low: point(900_000, 0), high: point(900_003, 2) }
   room = Room {
-    walls: block.corners().map(corner => corner.turned(37.0)),
+    areas: [block.corners().map(corner => corner.turned(37.0))],
     start: Start { turn: 37.0 },
   }
 

@@ -153,3 +153,17 @@ test "a wrong command line for a room exits with 2, and changes nothing" with sc
     expect read_file("good") == squares and read_file("hall") == hall
   })
 }
+
+test "a room with several areas is checked, and one bad area rejects it" with scenarios {
+  options = each("", " --count", " --check")
+  first = "walls 0,0 316,0 316,203 0,203"
+  with_tool(() => {
+    expect run_command("good --room - --check", input: "{first}\nwalls 1000,0 1300,0 1000,300\n")
+      == CommandResult {}
+
+    write_file("flat.room", "{first}\nwalls 1000,0 1300,200 1300,0 1000,200\n")
+    stderr =
+      "flat.room:2: the edge from 1000,0 to 1300,200 runs into the one from 1300,0 to 1000,200\n"
+    expect run_command("good --room flat.room{options}") == CommandResult { exit_code: 1, stderr }
+  })
+}

@@ -20,7 +20,7 @@ fn complaints(source: [u8]) -> List<Text> {
 
 test "the lines come in any order, and outlines are made clockwise" {
   expect parse(sample) == Room {
-    walls: [point(20, 0), point(0, 10), point(0, 0)],
+    areas: [[point(20, 0), point(0, 10), point(0, 0)]],
     fixtures: [
       [point(1, 1), point(2, 1), point(1, 2)],
       [point(50, 50), point(60, 50), point(50, 60)],
@@ -36,7 +36,7 @@ expect parse("\u{feff}" + sample.replace("\n", "\r\n")) == parse(sample)
 test "each mistake in a room is reported at its line" {
   (line, message) = each(
     ("joint 3", "expected walls, fixture or start, but found `joint`"),
-    ("walls 0,0 1,0 0,1", "the walls were already given on line 4"),
+    ("walls 0,0 1,0", "expected `walls X,Y X,Y X,Y ...`"),
     ("start 0,0", "the start was already given on line 2"),
     ("fixture", "expected `fixture X,Y X,Y X,Y ...`"),
     ("fixture 0,0 1,0", "expected `fixture X,Y X,Y X,Y ...`"),
@@ -60,4 +60,14 @@ test "missing walls are reported at the last line" {
     "1: expected `start X,Y [turn DEGREES]`",
     "2: the file ends with no `walls X,Y X,Y X,Y ...` line",
   ]
+}
+
+test "each walls line is an area, in the order of the lines" {
+  expect parse("walls 5,0 6,0 5,1\nstart 3,4\nwalls 0,0 0,1 1,0").areas
+    == [[point(5, 0), point(6, 0), point(5, 1)], [point(1, 0), point(0, 1), point(0, 0)]]
+}
+
+test "every bad walls line is reported, even among good ones" {
+  expect complaints("walls 0,0 1,0 7\nwalls 0,0 1,0 0,1\nwalls 0,0 1,0 0,1 0,0")
+    == ["1: `7` isn't a point, such as 10,20", "3: the corner 0,0 is given twice"]
 }

@@ -11,12 +11,7 @@ pub data Rejection { problems: List<Problem> } where not problems.is_empty()
 pub data BadLine { message: Text }
 
 // A kind of line. Its usage starts with the keyword itself.
-pub data Keyword {
-  usage: Text,
-  is_required: Bool = false,
-  may_repeat: Bool = false,
-  is_plural: Bool = false,
-}
+pub data Keyword { usage: Text, is_required: Bool = false, may_repeat: Bool = false }
 
 fn Keyword.name(self) -> Str { @usage.cut(' ').0 }
 
@@ -66,8 +61,7 @@ fn accept_keyword(
 
   first_line = first_lines.get_or_insert(word, line)
   if first_line != line and not keyword.may_repeat {
-    verb = if keyword.is_plural { "were" } else { "was" }
-    fail BadLine { message: "the {word} {verb} already given on line {first_line}" }
+    fail BadLine { message: "the {word} was already given on line {first_line}" }
   }
 
   keyword
