@@ -31,17 +31,34 @@ fn Tally.add(edit self, batch: Batch) {
 
 fn Tally.line(self, label: Str) -> Text { "{label}: {@whole} whole, {@cut} cut" }
 
+// The tiles of all kinds together.
+type Totals { by_area: List<Tally>, overall: Tally = Tally {} }
+
+fn Totals.new(area_count: Size) -> Totals { Totals { by_area: List.filled(area_count, Tally {}) } }
+
+fn Totals.add(edit self, batch: Batch) {
+  area = batch.area else return
+  @by_area[area].add(batch)
+  @overall.add(batch)
+}
+
+fn Totals.lines(self) -> List<Text> {
+  total = @overall.line("total")
+  if @by_area.size == 1 { return [total] }
+  List.filled_by(@by_area.size, i => @by_area[i].line("area {i + 1}")) + [total]
+}
+
 data KindCount { tally: Tally = Tally {}, slivers: List<Remnant> = [] }
 
 // A cut tile is a sliver if what's left is under the limit.
 pub fn lines(floor: Floor, room: Room, sliver_limit: Percent) -> List<Text> {
   layout = Layout.of(floor, room)
-  var counts = Map<Kind, KindCount>(), total = Tally {}
+  var counts = Map<Kind, KindCount>(), totals = Totals(room.areas.size)
   for tile in floor.pattern.tiles {
     edit count = counts.get_or_insert(Kind { shape: tile.shape, color: tile.color }, KindCount {})
     for batch in layout.batches_of(tile) {
       count.tally.add(batch)
-      total.add(batch)
+      totals.add(batch)
 
       // A batch that's cut has only one tile.
       if batch.fit is :cut(remnant) and remnant.percent < sliver_limit {
@@ -51,7 +68,7 @@ pub fn lines(floor: Floor, room: Room, sliver_limit: Percent) -> List<Text> {
   }
 
   counts.map((kind, count) => count.tally.line(kind.label()))
-    + [total.line("total")]
+    + totals.lines()
     + sliver_lines(counts)
 }
 

@@ -166,3 +166,134 @@ test "the herringbone example takes 295 bricks" {
   report = counted(herringbone, "walls 0,0 2400,0 2400,1800 0,1800", 0)
   expect report.ends_with("total: 217 whole, 78 cut")
 }
+
+test "each of several areas has a line, just before the total" {
+  flat = "walls 0,0 316,0 316,203 0,203\nwalls 1030,0 1286,0 1286,100 1030,100"
+
+  expect counted(squares, flat) == """
+    square #ffffff: 8 whole, 3 cut
+    area 1: 6 whole, 2 cut
+    area 2: 2 whole, 1 cut
+    total: 8 whole, 3 cut
+    sliver: square #ffffff, 7% left, from 309,0 to 316,100
+    sliver: square #ffffff, 7% left, from 309,103 to 316,203
+    """
+}
+
+test "areas go by the order of their lines, and their slivers make one list" {
+  tiles = """
+    joint 3
+    repeat 206,0 103,103
+    shape square 0,0 100,0 100,100 0,100
+    tile square at 0,0 color white
+    tile square at 103,0 color navy
+    """
+  flat = """
+    walls 1020,0 1130,0 1130,203 1020,203 // the kitchen
+    walls 0,0 0,203 221,203 221,0 // the hall
+    """
+
+  expect counted(tiles, flat) == """
+    square #ffffff: 3 whole, 2 cut
+    square #000080: 3 whole, 2 cut
+    area 1: 2 whole, 2 cut
+    area 2: 4 whole, 2 cut
+    total: 6 whole, 4 cut
+    sliver: square #ffffff, 15% left, from 206,0 to 221,100
+    sliver: square #000080, 7% left, from 1020,0 to 1027,100
+    sliver: square #000080, 15% left, from 206,103 to 221,203
+    sliver: square #ffffff, 7% left, from 1020,103 to 1027,203
+    """
+}
+
+test "a fixture applies to every area, and an area with no tiles still has its line" {
+  flat = """
+    fixture 150,-10 1180,-10 1180,101 150,101
+    walls 0,0 203,0 203,203 0,203
+    walls 515,0 615,0 615,100 515,100
+    walls 1030,0 1233,0 1233,203 1030,203
+    """
+
+  expect counted(squares, flat) == """
+    square #ffffff: 5 whole, 2 cut
+    area 1: 3 whole, 1 cut
+    area 2: 0 whole, 0 cut
+    area 3: 2 whole, 1 cut
+    total: 5 whole, 2 cut
+    """
+}
+
+test "the areas share the start" {
+  tiles = """
+    joint 4
+    repeat 204,0 102,104
+    shape brick 0,0 200,0 200,100 0,100
+    tile brick at 0,0 color tan
+    """
+  flat = """
+    walls 1000,500 1230,500 1230,704 1000,704
+    start 1100,500 turn 90
+    walls -40,-112 60,-112 60,130 -40,130
+    """
+
+  expect counted(tiles, flat, 50) == """
+    brick #d2b48c: 2 whole, 4 cut
+    area 1: 1 whole, 3 cut
+    area 2: 1 whole, 1 cut
+    total: 2 whole, 4 cut
+    sliver: brick #d2b48c, 19% left, from -40,92 to 60,130
+    sliver: brick #d2b48c, 49% left, from 1104,500 to 1204,598
+    sliver: brick #d2b48c, 22% left, from 1208,500 to 1230,700
+    """
+}
+
+// An area that's one row of squares deep.
+fn strip(left: Str, right: Str) -> Text { "walls {left},0 {right},0 {right},100 {left},100\n" }
+
+test "a tile that's split by a wall is one cut tile, with one sliver" {
+  expect counted(squares, strip("193", "306") + strip("0", "108")) == """
+    square #ffffff: 2 whole, 1 cut
+    area 1: 1 whole, 1 cut
+    area 2: 1 whole, 0 cut
+    total: 2 whole, 1 cut
+    sliver: square #ffffff, 15% left, from 103,0 to 203,100
+    """
+}
+
+test "a tile is counted once, in the first area that has a part of it" {
+  (flat, first, second) = each(
+    // The areas touch, overlap, are the same, or are one within the other.
+    (strip("0", "150") + strip("150", "306"), 2, 1),
+    (strip("150", "306") + strip("0", "150"), 2, 1),
+    (strip("0", "210") + strip("50", "306"), 3, 0),
+    (strip("0", "306") + strip("0", "306"), 3, 0),
+    (strip("120", "130") + strip("0", "306"), 1, 2),
+    // A hairline isn't a part.
+    (strip("0", "103.01") + strip("103.01", "306"), 1, 2),
+    (strip("0", "103.011") + strip("103.011", "306"), 2, 1),
+  )
+
+  expect counted(squares, flat) == """
+    square #ffffff: 3 whole, 0 cut
+    area 1: {first} whole, 0 cut
+    area 2: {second} whole, 0 cut
+    total: 3 whole, 0 cut
+    """
+}
+
+test "a tile isn't counted in an area where a fixture covers it" {
+  flat = strip("0", "40") + strip("50", "100") + "fixture -9,-9 45,-9 45,109 -9,109"
+  expect counted(squares, flat).contains("area 1: 0 whole, 0 cut\narea 2: 0 whole, 1 cut\n")
+}
+
+test "a tile is still counted if its only part is made of two areas' hairlines" {
+  flat = strip("-2", "0") + strip("-1", "0.008") + "walls 0.008,0 0.016,50 0.008,100"
+
+  expect counted(squares, flat, 0) == """
+    square #ffffff: 0 whole, 1 cut
+    area 1: 0 whole, 0 cut
+    area 2: 0 whole, 1 cut
+    area 3: 0 whole, 0 cut
+    total: 0 whole, 1 cut
+    """
+}

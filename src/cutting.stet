@@ -42,11 +42,21 @@ fn Plan.border_within(self, bounds: Bounds) -> List<Stretch> {
   found
 }
 
+// The parts of the floor's border that run through a tile.
+fn Plan.cuts_through(self, tile: Region, bounds: Bounds) -> List<Edge> {
+  rounded(@border_within(bounds).flat_map(stretch => tile.surrounded(stretch)))
+}
+
+// Whether even a hairline of a tile is on the floor.
+pub fn Plan.has_any_of(self, corners: [Point]) -> Bool {
+  geometry.edges(corners).any(edge => not @region.divide(edge).inside.is_empty())
+    or not @cuts_through(Region.of([corners], []), Bounds.around(corners)).is_empty()
+}
+
 // The corners run clockwise.
 pub fn Plan.fit(self, corners: [Point]) -> Fit {
   tile = Region.of([corners], [])
-  cuts =
-    rounded(@border_within(Bounds.around(corners)).flat_map(stretch => tile.surrounded(stretch)))
+  cuts = @cuts_through(tile, Bounds.around(corners))
   sides = geometry.edges(corners).map(edge => @region.divide(edge))
   sides_on = sides.flat_map(side => rounded(side.inside))
   sides_off = sides.flat_map(side => rounded(side.outside))

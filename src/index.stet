@@ -22,6 +22,14 @@ pub fn Index.each_meeting(self, target: Bounds, visit: fn(Size)) {
   @each_where(bounds => bounds.meets(target), visit)
 }
 
+// The positions of the boxes that meet the target, in order.
+pub fn Index.all_meeting(self, target: Bounds) -> List<Size> {
+  var positions = List<Size>()
+  @each_meeting(target, i => positions.push(i))
+  positions.sort()
+  positions
+}
+
 // Whether a box that meets the target is wanted, by its position. It stops at the first.
 pub fn Index.any_meeting(self, target: Bounds, is_wanted: fn(Size) -> Bool) -> Bool {
   @root is some(tree) and tree.any_meeting(target, is_wanted)

@@ -1,5 +1,7 @@
 // Lays a pattern in a room. A tile's copies are judged in batches, which are halved only where the
-// floor's border runs through them. So the work goes by the border's length, and not by the area.
+// border of the floor or of an area runs through them. So the work goes by the borders' length, and
+// not by the floor's size.
+import ./areas { Areas }
 import ./cell { Cell }
 import ./cutting { Fit, Plan }
 import ./floor { Floor }
@@ -8,10 +10,11 @@ import ./pattern { Tile }
 import ./room { Room, Start }
 
 // `walls` has the corners of all the areas, in the pattern's own coordinates.
-pub type Layout { cell: Cell, start: Start, plan: Plan, walls: List<Point> }
+pub type Layout { cell: Cell, start: Start, plan: Plan, areas: Areas, walls: List<Point> }
 
-// Copies of a tile that all have the same fit, by the indexes of their shifts.
-pub data Batch { indexes: Bounds, fit: Fit }
+// Copies of a tile that all have the same fit and area, by the indexes of their shifts. Those that
+// are left out have no area.
+pub data Batch { indexes: Bounds, fit: Fit, area: Size? = none }
 
 pub spec fn holds(indexes: Bounds, index: Point) -> Bool {
   indexes.low.x <= index.x <= indexes.high.x and indexes.low.y <= index.y <= indexes.high.y
@@ -38,7 +41,7 @@ pub fn Batch.size(self) -> Int {
 pub fn Layout.of(floor: Floor, room: Room) -> Layout {
   start = room.start
   walls = room.wall_corners().map(corner => corner.minus(start.place).turned(-start.turn))
-  Layout { cell: floor.cell, start, plan: Plan.of(room), walls }
+  Layout { cell: floor.cell, start, plan: Plan.of(room), areas: Areas.of(room), walls }
 }
 
 // The copies of a tile that might reach inside the walls.
@@ -66,12 +69,19 @@ fn Layout.judged(self, tile: Tile, reach: Bounds, indexes: Bounds) -> List<Batch
   // A copy's corners are rounded once, and these bounds twice.
   shifts = Bounds.around(indexes.corners().map(index => @placed(@cell.shift_to(index))))
   bounds = Bounds { low: shifts.low.plus(reach.low), high: shifts.high.plus(reach.high) }.widened(2)
-  if @plan.common_fit(bounds) is some(fit) { return [Batch { indexes, fit }] }
+  if @plan.common_fit(bounds) is some(fit) {
+    if fit is :left_out { return [Batch { indexes, fit }] }
+    if @areas.common_area(bounds) is some(area) { return [Batch { indexes, fit, area }] }
+  }
 
-  (first, second) = halves(@cell, indexes)
-    else return [Batch { indexes, fit: @plan.fit(@copy_at(tile, @cell.shift_to(indexes.low))) }]
-
+  (first, second) = halves(@cell, indexes) else return [@judged_alone(tile, indexes)]
   @judged(tile, reach, first) + @judged(tile, reach, second)
+}
+
+fn Layout.judged_alone(self, tile: Tile, indexes: Bounds) -> Batch {
+  corners = @copy_at(tile, @cell.shift_to(indexes.low))
+  fit = @plan.fit(corners)
+  Batch { indexes, fit, area: if fit is :left_out { none } else { @areas.area_of(corners) } }
 }
 
 // Cuts across the side that's longer on the floor, unless there's only one copy.
