@@ -20,6 +20,9 @@ def check_room(room):
         for options in (["--count"], [])
     )
     whole, cut = map(int, re.search(rb"total: (\d+) whole, (\d+) cut", report).groups())
+    areas = [tuple(map(int, tally)) for tally in re.findall(rb"area \d+: (\d+) whole, (\d+) cut", report)]
+    if room.count("walls") > 1:
+        assert len(areas) == room.count("walls") and tuple(map(sum, zip(*areas))) == (whole, cut)
     assert drawing.count(b"<polygon") == whole + cut
     return whole, cut
 
@@ -39,3 +42,12 @@ assert whole < math.pi * (10_000 / 24) ** 2 < whole + cut < whole + 4000
 # The box around this corridor holds 70 million tiles.
 whole, cut = check_room("walls 0,0 100,0 200100,200000 200000,200000")
 assert whole < 100 * 200_000 / 24**2 < whole + cut
+
+# Dividing the hall into 1,600 bays doesn't change its tiles.
+bays = [(x, y) for x in range(0, 20000, 500) for y in range(0, 20000, 500)]
+walls = "".join(f"walls {x},{y} {x + 500},{y} {x + 500},{y + 500} {x},{y + 500}\n" for x, y in bays)
+assert check_room(walls + fixtures) == (833 * 833 - 9 * len(posts), 2 * 833 + 1 + 8 * len(posts))
+
+# The space between two areas costs nothing, and the pattern is still in line at the far one.
+far = "walls 960000,960000 960238,960000 960238,960238 960000,960238\n"
+assert check_room("walls 0,0 238,0 238,238 0,238\n" + far) == (200, 0)

@@ -59,25 +59,29 @@ def trapezoids(outlines):
                 yield area, [(left[0], top), (right[0], top), (left[1], bottom), (right[1], bottom)], inside
 
 
-def model(repeat, tiles, walls, fixtures, start, degrees):
+def model(repeat, tiles, areas, fixtures, start, degrees):
     """Gives the count's lines, with every cut tile under 100% as a sliver, and the tiles' corners."""
     turn = cmath.rect(1, math.radians(degrees))
-    counts, slivers, laid = [[0, 0] for _ in tiles], [], []
+    counts, by_area, slivers, laid = [[0, 0] for _ in tiles], [[0, 0] for _ in areas], [], []
     for (kind, tile), i, j in itertools.product(enumerate(tiles), range(-12, 13), range(-12, 13)):
         corners = [(p + i * repeat[0] + j * repeat[1]) * turn + start for p in tile]
         if abs(corners[0]) > 520:
             continue
-        pieces = list(trapezoids([exact(outline) for outline in [corners, walls, *fixtures]]))
-        kept = [piece for piece in pieces if piece[2] == {0, 1}]
+        pieces = list(trapezoids([exact(outline) for outline in [corners, *areas, *fixtures]]))
+        kept = [piece for piece in pieces if 0 < max(piece[2]) <= len(areas)]  # In an area, and in no fixture.
         if not kept:
             continue
         laid.append(" ".join(shown([nearest(n * 1000) for n in p]) for p in exact(corners)))
         counts[kind][len(kept) < len(pieces)] += 1
+        first_area = min(owner for piece in kept for owner in piece[2] - {0})
+        by_area[first_area - 1][len(kept) < len(pieces)] += 1
         percent = nearest(100 * sum(piece[0] for piece in kept) / sum(piece[0] for piece in pieces))
         if percent < 100:
             xs, ys = zip(*([nearest(nearest(n * 10**6) / Fraction(1000)) for n in p] for piece in kept for p in piece[1]))
             slivers.append((min(ys), min(xs), max(ys), max(xs), kind, percent))
     lines = [f"t{kind} #ff0000: {whole} whole, {cut} cut" for kind, (whole, cut) in enumerate(counts)]
+    if len(areas) > 1:
+        lines += [f"area {number}: {whole} whole, {cut} cut" for number, (whole, cut) in enumerate(by_area, 1)]
     lines.append("total: {} whole, {} cut".format(*map(sum, zip(*counts))))
     for top, left, bottom, right, kind, percent in sorted(slivers):
         lines.append(f"sliver: t{kind} #ff0000, {percent}% left, from {shown((left, top))} to {shown((right, bottom))}")
@@ -97,7 +101,7 @@ def random_outline(corners):
             return outline
 
 
-def check_room(seed):
+def check_room(seed, area_count):
     random.seed(seed)
     joint, repeat, tiles = random.choice(PATTERNS)
     with open("pattern", "w") as file:
@@ -105,14 +109,15 @@ def check_room(seed):
         for kind, tile in enumerate(tiles):
             print(f"shape t{kind} {written(tile)}\ntile t{kind} at 0,0 color red", file=file)
 
-    walls = random_outline(random.randint(4, 7))
+    areas = [random_outline(random.randint(4, 7)) for _ in range(area_count)]
     fixtures = [random_outline(random.randint(3, 4)) for _ in range(random.randint(0, 3))]
     start = 50 * complex(random.randint(-2, 2), random.randint(-2, 2))
     degrees = random.choice([0, 90, -180, random.uniform(-360, 360)])
-    room = f"walls {written(walls)}\nstart {written([start])} turn {degrees}\n"
+    room = "".join(f"walls {written(walls)}\n" for walls in areas)
+    room += f"start {written([start])} turn {degrees}\n"
     room += "".join(f"fixture {written(fixture)}\n" for fixture in fixtures)
 
-    lines, laid = model(repeat, tiles, walls, fixtures, start, degrees)
+    lines, laid = model(repeat, tiles, areas, fixtures, start, degrees)
     counted = run(room, "--count", "--sliver", "100").stdout.splitlines()
     assert counted == lines, (seed, room, set(counted) - set(lines), set(lines) - set(counted))
     polygons = ElementTree.fromstring(run(room).stdout).findall(".//{*}polygon")
@@ -121,4 +126,6 @@ def check_room(seed):
 
 if __name__ == "__main__":
     for seed in range(60):
-        check_room(seed)
+        check_room(seed, 1)
+    for seed in range(60, 100):
+        check_room(seed, 2 + seed % 3)
