@@ -17,10 +17,14 @@ fn Kind.label(self) -> Text { "{printf.replace_control_chars(@shape)} {hex(@colo
 
 data Tally { whole: Int = 0, cut: Int = 0 }
 
+// A tile on the floor is counted once, as whole or as cut.
+spec fn Tally.has_gained(self, batch: Batch, before: Tally) -> Bool {
+  @whole == before.whole + (if batch.fit is :whole { batch.size() } else { 0 })
+    and @cut == before.cut + (if batch.fit is :cut(_) { batch.size() } else { 0 })
+}
+
 fn Tally.add(edit self, batch: Batch) {
-  // A tile on the floor is counted once, as whole or as cut.
-  claim @whole == old @whole + if batch.fit is :whole { batch.size() } else { 0 }
-  claim @cut == old @cut + if batch.fit is :cut(_) { batch.size() } else { 0 }
+  claim @has_gained(batch, old self)
 
   match batch.fit {
     :left_out => {}
@@ -33,10 +37,23 @@ fn Tally.line(self, label: Str) -> Text { "{label}: {@whole} whole, {@cut} cut" 
 
 // The tiles of all kinds together.
 type Totals { by_area: List<Tally>, overall: Tally = Tally {} }
+  // The areas' lines add up to the total.
+  claim @by_area.sum(tally => tally.whole) == @overall.whole
+  claim @by_area.sum(tally => tally.cut) == @overall.cut
 
 fn Totals.new(area_count: Size) -> Totals { Totals { by_area: List.filled(area_count, Tally {}) } }
 
 fn Totals.add(edit self, batch: Batch) {
+  // Only the batch's own area gains its tiles, and the total gains them once.
+  claim @by_area.size == (old @by_area).size
+  claim every i, tally in @by_area {
+    if batch.area == some(i) {
+      tally.has_gained(batch, (old @by_area)[i]) and @overall.has_gained(batch, old @overall)
+    } else {
+      tally == (old @by_area)[i]
+    }
+  }
+
   area = batch.area else return
   @by_area[area].add(batch)
   @overall.add(batch)

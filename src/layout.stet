@@ -34,6 +34,11 @@ pub spec fn cuts_singly(batches: [Batch]) -> Bool {
   }
 }
 
+// Whether each batch that's on the floor is given to an area, and no other is.
+pub spec fn gives_areas(batches: [Batch]) -> Bool {
+  every batch in batches { (batch.area is none) == (batch.fit is :left_out) }
+}
+
 pub fn Batch.size(self) -> Int {
   (@indexes.high.x - @indexes.low.x + 1) * (@indexes.high.y - @indexes.low.y + 1)
 }
@@ -48,6 +53,7 @@ pub fn Layout.of(floor: Floor, room: Room) -> Layout {
 pub fn Layout.batches_of(self, tile: Tile) -> List<Batch> {
   claim shares_out(result, @cell.indexes_onto(@walls, tile.corners))
   claim cuts_singly(result)
+  claim gives_areas(result)
 
   reach = Bounds.around(tile.corners.map(corner => corner.turned(@start.turn)))
   @judged(tile, reach, @cell.indexes_onto(@walls, tile.corners))
@@ -65,6 +71,7 @@ pub fn Layout.each_copy_of<E>(self, tile: Tile, visit: fn([Point]) fails E) {
 fn Layout.judged(self, tile: Tile, reach: Bounds, indexes: Bounds) -> List<Batch> {
   claim shares_out(result, indexes)
   claim cuts_singly(result)
+  claim gives_areas(result)
 
   // A copy's corners are rounded once, and these bounds twice.
   shifts = Bounds.around(indexes.corners().map(index => @placed(@cell.shift_to(index))))
