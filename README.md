@@ -99,7 +99,7 @@ examples/kitchen.room:
 
 | Line | Meaning |
 |-|-|
-| `walls X,Y X,Y X,Y ...` | Where the tiles end. Give it exactly once. |
+| `walls X,Y X,Y X,Y ...` | Outlines an area to be tiled. Give at least one. |
 | `fixture X,Y X,Y X,Y ...` | Something that's left untiled. It may touch or cross the walls and other fixtures, or lie outside. |
 | `start X,Y [turn DEGREES]` | Turns the whole pattern clockwise about its 0,0, and puts that point at X,Y. Leave it out for 0,0, unturned. |
 
@@ -129,9 +129,41 @@ the floor, and a thin dark line for the walls and fixtures. `--count` gives this
 - A sliver's line gives the top left and bottom right of the box around what's left. They're listed
   from top to bottom, and then from left to right.
 
-A 20 m square hall of 22 mm mosaic is drawn in a second or two. The time to count goes by the number
-of cut tiles, and by how many walls are in line with each. A star of 500 long spikes in that hall
-takes over two minutes.
+A 20 m square hall of 22 mm mosaic is drawn in a second or two, or in about five as 10,000 areas. The
+time to count goes by the number of cut tiles, and by how many walls are in line with each. A star of
+500 long spikes in that hall takes over two minutes, and 200 long diagonal areas take about five.
+
+## A job with several areas
+
+Give each area a `walls` line, with all of them measured from the same 0,0. They share the file's
+`start`, so the pattern runs in line through them, and every fixture applies to all of them. This is
+examples/flat.room:
+
+    // A hall, a kitchen that opens off it, and a cloakroom behind a wall.
+    walls 0,0 1200,0 1200,3000 0,3000
+    walls 1200,0 3600,0 3600,1800 1200,1800
+    walls 1300,1900 2400,1900 2400,3000 1300,3000
+    fixture 2000,600 2800,600 2800,1200 2000,1200
+    start 85,100
+
+The drawing frames the areas together. It outlines each, and leaves the space between them blank.
+With two or more, the count covers them all, and has a line for each, numbered in the order of the
+`walls` lines. Their slivers make one list.
+
+    $ tmp/tiles examples/octagons.tiles --room examples/flat.room --count --sliver 0
+    octagon #f3ecdc: 171 whole, 91 cut
+    dot #1f4e5f: 191 whole, 31 cut
+    area 1: 162 whole, 40 cut
+    area 2: 155 whole, 55 cut
+    area 3: 45 whole, 27 cut
+    total: 362 whole, 122 cut
+
+Areas may touch or overlap, and together they make one floor. A tile that reaches into several is
+counted once, in the first of them, so the areas' lines add up to the total.
+- Where areas meet, as the hall and the kitchen do, the tiles run across uncut.
+- A tile that shows on both sides of a wall is one cut tile, like one that a fixture splits. Its
+  share that's left, and a sliver's box, take in all its pieces. To allow a tile for each side, count
+  the areas in separate files.
 
 ## What's left out
 
@@ -166,6 +198,8 @@ Proved, whenever the code runs to its end:
 - In a room, a tile's copies are judged in batches. Each copy in the range that's tried is in exactly
   one batch, and a cut tile has one to itself. Adding a batch to a tally adds its size once, to the
   whole or the cut tiles as it was judged, or to neither if it's left out.
+- Each batch that isn't left out is given one area. Adding it to the totals adds it to that area's
+  tally and no other, and the areas' tallies always add up to the total.
 - The share of a tile that's left, once it's measured, is rounded to the nearest percent, halves up.
 
 Only tested:
@@ -181,9 +215,10 @@ Only tested:
   measured circles.
 - **The drawing.** Each polygon and its color is compared with a plain list of the tiles' copies.
 - **That a room's count is right, and that its drawing shows just those tiles.** This is reading the
-  room, choosing the range of copies, judging and measuring them, and writing the lines. Counts,
-  slivers and polygons are compared with an exact model on random rooms. Hairlines are tried at many
-  angles, and one floor is written in many ways. The mask is only tested as text.
+  room, choosing the range of copies, judging and measuring them, choosing their areas, and writing
+  the lines. Counts, slivers and polygons are compared with an exact model on random rooms of one to
+  four areas. Hairlines are tried at many angles, and one floor is written in many ways. The mask is
+  only tested as text.
 - **That the output is never saved over the pattern or the room.**
 - That the program always ends without a crash.
 

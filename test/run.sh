@@ -26,6 +26,8 @@ done
 
 expect_exit 0 "$PROGRAM" "$examples/octagons.tiles" --room "$examples/kitchen.room" --count
 expect_text out 'total: 152 whole, 53 cut'
+expect_exit 0 "$PROGRAM" "$examples/octagons.tiles" --room "$examples/flat.room" --count
+expect_text out 'total: 362 whole, 122 cut'
 
 sed 's/202,202/203,202/' "$examples/octagons.tiles" > moved.tiles
 expect_exit 1 "$PROGRAM" moved.tiles
