@@ -178,48 +178,46 @@ counted once, in the first of them, so the areas' lines add up to the total.
 
 ## What's proved, and what's tested
 
-The check grows each tile by its half joints, and cuts the results into trapezoids on a very fine
-grid. It folds all their copies into one cell, and searches that. The proofs start at the
-trapezoids, and end at the verdict.
+The check makes outlines of each tile with the grout around it, and searches those on a very fine grid
+for overlaps, gaps and holes. The search is proved, but making the outlines is only tested. So the
+first three rules below are proved of the outlines, and not of the tiles as you wrote them.
 
-Proved, whenever the code runs to its end:
-- If a pattern passes, no spot of the grid is under two of the trapezoids that its tiles need to
-  themselves, and every spot is under one of those of its tiles and joints. That counts every copy,
-  and a tile's own copies too. It goes spot by spot, so a gap and an overlap can't cancel out.
-- If it passes and has a corner that's judged sharp, every spot is also under one of the trapezoids
-  that reach half of the widest pool from a tile.
-- A pattern that meets those conditions does pass, unless its repeat or a tile's size was refused
-  before the search.
-- The cell that's searched makes exactly the copies that the repeat vectors do, however they're
-  written, and has their area. Repeating a point moves it by whole cells of the grid. Vectors are only
-  said to span no cell if they're parallel, or put a copy within 0.01 mm of the motif.
-- The call that prints or saves the drawing or the count is only made after the check has passed, and
-  never after a room was rejected. A rejection of either exits with 1, even with `--check`.
-- In a room, a tile's copies are judged in batches. Each copy in the range that's tried is in exactly
-  one batch, and a cut tile has one to itself. Adding a batch to a tally adds its size once, to the
-  whole or the cut tiles as it was judged, or to neither if it's left out.
-- Each batch that isn't left out is given one area. Adding it to the totals adds it to that area's
-  tally and no other, and the areas' tallies always add up to the total.
-- The share of a tile that's left, once it's measured, is rounded to the nearest percent, halves up.
+Proved, whenever the program runs to its end:
+- **A pattern that passes has no overlap and no gap,** counting every copy of every tile. Each spot is
+  judged by itself, so a gap and an overlap can't cancel out.
+- **It has no hole either,** if any of its corners is judged sharp enough to make one.
+- **The check accepts a pattern that has none of those faults,** unless it refuses the repeat or a
+  tile's size before the search.
+- **The copies that are checked are the ones that your repeat vectors make,** however you write them.
+  Vectors are only said to span no cell if they're parallel, or put a copy within 0.01 mm of the motif.
+- **A drawing or a count is only output after the pattern has passed,** and never for a rejected room.
+  A rejection of either exits with 1, even with `--check`.
+- **In a room, each copy of a tile that's tried gets one verdict:** whole, cut or left out. Each whole
+  or cut tile is given one area.
+- **The areas' counts add up to the total.** Tiles are added a group at a time, and a group goes only
+  to its own area, as whole or cut by its verdict. That the numbers are right is only tested.
+- **A cut tile's share, once it's measured, is rounded to the nearest percent,** with halves going up.
 
 Only tested:
-- **That the trapezoids are the right ones.** This is reading the file, growing the tiles, stopping
-  long miters, judging which corners are sharp or are teeth, and cutting. So the tolerance, the limit
-  on a pool and the other rules for corners and notches are only tested. Tests compare verdicts on
-  plain and concave tiles with models that count squares, and grown outlines with measured distances.
-  They try pools just over and under the limit, put holes in the path of long miters and between rows
-  of teeth of any angle and lean, and plant mistakes in irregular mosaics.
+- **That the outlines are the right ones.** This is reading the file, growing the tiles by their
+  joints, stopping long miters, judging which corners are sharp or are teeth, and putting the outlines
+  on the grid. So the tolerance, the limit on a pool and the other rules for corners and notches are
+  only tested. Tests compare verdicts on plain and concave tiles with models that count squares, and
+  outlines with measured distances. They try pools just over and under the limit, put holes in the
+  path of long miters and between rows of teeth of any angle and lean, and plant mistakes in irregular
+  mosaics.
 - **The refusals before the search,** of a repeat that's shorter than the joint, or a tile that's too
   large for the cell.
 - **The messages,** and so which line and tiles they name. A gap's width and place are compared with
   measured circles.
 - **The drawing.** Each polygon and its color is compared with a plain list of the tiles' copies.
-- **That a room's count is right, and that its drawing shows just those tiles.** This is reading the
-  room, choosing the range of copies, judging and measuring them, choosing their areas, and writing
-  the lines. Counts, slivers and polygons are compared with an exact model on random rooms of one to
-  four areas. Hairlines are tried at many angles, and one floor is written in many ways. The mask is
-  only tested as text.
+- **That a room's count has every tile on the floor once, and that its drawing shows just those.** This
+  is reading the room, choosing which copies to try, judging and measuring them, choosing their areas,
+  counting the tiles in a group, adding each group once, and writing the lines. Counts, slivers and
+  polygons are compared with an exact model on random rooms of one to four areas. Hairlines are tried
+  at many angles, and one floor is written in many ways. The mask is only tested as text.
+- **That the command does give the drawing or the count** when the files pass, and exits with 0.
 - **That the output is never saved over the pattern or the room.**
-- That the program always ends without a crash.
+- **That the program always ends without a crash.**
 
-Checked as the program runs: overflow, and that a rejection has at least one message.
+Checked as the program runs: that no number overflows, and that a rejection has at least one message.
