@@ -167,3 +167,40 @@ test "a room with several areas is checked, and one bad area rejects it" with sc
     expect run_command("good --room flat.room{options}") == CommandResult { exit_code: 1, stderr }
   })
 }
+
+test "a comment ends at a bare carriage return" with scenarios {
+  with_tool(() => {
+    write_file(
+      "floor.tiles",
+      "// White squares.\rjoint 3\rrepeat 103,0 0,103\rshape square 0,0 100,0 100,100 0,100\r"
+        + "tile square at 0,0 color white\r",
+    )
+    write_file(
+      "flat.room",
+      "walls 0,0 203,0 203,203 0,203 // the hall\rwalls 1030,0 1130,0 1130,100 1030,100\r",
+    )
+
+    stdout = """
+      square #ffffff: 5 whole, 0 cut
+      area 1: 4 whole, 0 cut
+      area 2: 1 whole, 0 cut
+      total: 5 whole, 0 cut
+
+      """
+
+    expect run_command("floor.tiles --room flat.room --count") == CommandResult { stdout }
+  })
+}
+
+test "lines are numbered through mixed endings" with scenarios {
+  with_tool(() => {
+    write_file(
+      "flat.room",
+      "walls 0,0 203,0 203,203 0,203\r\n\r\n// the kitchen\rwalls 1000,0 1300,200 1300,0 1000,200\n",
+    )
+
+    rejected = run_command("good --room flat.room --count")
+    expect rejected.exit_code == 1 and rejected.stdout == ""
+    expect rejected.stderr.starts_with("flat.room:4: the edge from ")
+  })
+}
