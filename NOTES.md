@@ -26,6 +26,7 @@
 13. The pattern runs in line through all of a room's areas, from the one start.
 14. A room with one `walls` line gets the answers that it did before there were areas, with no area
     line. With more, every area has a line, and those add up to the total.
+15. Which line endings a file uses never changes an answer, or the number of a line in a message.
 
 ## Other rules that a user would notice
 - A notch in a tile that's narrower than the joint is filled with grout. But if it flares, as a

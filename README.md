@@ -27,7 +27,8 @@ rejected, 2 for a wrong command line or an unreadable file, and 3 if the output 
     tile dot at 202,202 color #1f4e5f
 
 Lengths are in millimeters. A point is `X,Y` with no space, x going right and y going down. A color
-is a CSS name or a hex code. `//` starts a comment.
+is a CSS name or a hex code. `//` starts a comment. A line ends at a line feed, a carriage return or
+the pair CR LF, and a file may mix them.
 
 | Line | Meaning |
 |-|-|

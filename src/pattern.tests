@@ -79,7 +79,7 @@ test "however a line goes on after its keyword and name, no other line is blamed
   var lines = sample.lines().map(text => copy text.bytes)
   words = sample.lines()[line - 1].words().list()
   kept = words.first_items(opening_words + Int(words_kept) % words.size)
-  lines[line - 1] = concat([kept.join(" "), " ", tail.filter(byte => byte != '\n')])
+  lines[line - 1] = concat([kept.join(" "), " ", tail.filter(byte => byte is not ('\n' | '\r'))])
   found = complaints(lines.join("\n"))
   expect found.size <= 1 and found.all(complaint => complaint.starts_with("{line}: "))
 }

@@ -21,7 +21,7 @@ pub fn Keyword.misuse(self) -> BadLine { BadLine { message: "expected `{@usage}`
 // or missing.
 pub fn read_lines(source: [u8], keywords: [Keyword], read: fn(Int, Keyword, [Str]) fails BadLine) {
   var first_lines = Map<Text, Int>(), problems = List<Problem>(), line = 0
-  for bytes in (source.strip_prefix("\u{feff}") else source).trim_end().split('\n') {
+  for bytes in with_line_feeds(source.strip_prefix("\u{feff}") else source).trim_end().split('\n') {
     line += 1
     text = bytes.utf8_lossy()
     words = text.cut_text("//").0.words().list()
@@ -46,6 +46,9 @@ pub fn read_lines(source: [u8], keywords: [Keyword], read: fn(Int, Keyword, [Str
 
   if not problems.is_empty() { fail Rejection { problems } }
 }
+
+// A line may also end at a carriage return, or at the pair CR LF.
+fn with_line_feeds(source: [u8]) -> List<u8> { source.replace("\r\n", "\n").replace("\r", "\n") }
 
 fn accept_keyword(
   edit first_lines: Map<Text, Int>,
