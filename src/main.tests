@@ -204,3 +204,15 @@ test "lines are numbered through mixed endings" with scenarios {
     expect rejected.stderr.starts_with("flat.room:4: the edge from ")
   })
 }
+
+const one_room_only = "--room takes one file, which may hold several areas"
+
+test "a second room is a wrong command line" with scenarios {
+  with_tool(() => {
+    write_file("a.room", "walls 0,0 1690,0 1690,1203 0,1203\n")
+    write_file("b.room", "walls 1790,0 3012,0 3012,1203 1790,1203\n")
+    refused = run_command("good --room a.room --room b.room --count")
+    expect refused.exit_code == 2 and refused.stdout == ""
+    expect refused.stderr.contains(one_room_only)
+  })
+}
