@@ -216,3 +216,30 @@ test "a second room is a wrong command line" with scenarios {
     expect refused.stderr.contains(one_room_only)
   })
 }
+
+type RoomArgument = Int where 0 <= it <= 4
+type RoomArguments = List<RoomArgument> where 2 <= it.size <= 4
+
+const room_arguments: List<Text> = [
+  "--room hall", "--room=hall", "--room -", "--room missing", "--room good",
+]
+
+test "no room that's named is ever passed over, whatever else is asked for" (named: RoomArguments)
+    with scenarios {
+  others = each("good", "good --count", "good --check", "good --count -o out", "bad -o out")
+  rooms_named = named.map(i => room_arguments[i])
+  with_tool(() => {
+    refused = run_command("{rooms_named[0]} {others} {rooms_named[1..].join(" ")}", input: hall)
+    expect refused.exit_code == 2 and refused.stdout == "" and read_file("out") is none
+    expect refused.stderr.contains(one_room_only)
+  })
+}
+
+test "any other option may still be given again, and the last one counts" with scenarios {
+  with_tool(() => {
+    expect run_command("good --width 1 --width 15 --height 1 --height 7.5 -o first -o last")
+      == CommandResult {}
+    expect read_file("first") is none and read_file("last") == picture
+    expect run_command("good --room hall --count --count --sliver 0 --sliver 25").stdout == tally
+  })
+}
