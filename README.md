@@ -136,9 +136,9 @@ time to count goes by the number of cut tiles, and by how many walls are in line
 
 ## A job with several areas
 
-Give each area a `walls` line, with all of them measured from the same 0,0. They share the file's
-`start`, so the pattern runs in line through them, and every fixture applies to all of them. This is
-examples/flat.room:
+`--room` takes one file, and giving it again is a wrong command line. Give each area a `walls` line in
+that file, with all of them measured from the same 0,0. They share the file's `start`, so the pattern
+runs in line through them, and every fixture applies to all of them. This is examples/flat.room:
 
     // A hall, a kitchen that opens off it, and a cloakroom behind a wall.
     walls 0,0 1200,0 1200,3000 0,3000

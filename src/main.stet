@@ -84,6 +84,7 @@ fn main() -> u8 {
 }
 
 fn Options.conflict(self) -> LogLine? {
+  if times_given("--room") > 1 { return "--room takes one file, which may hold several areas" }
   if @sliver is not none and not @count { return "--sliver needs --count" }
   room = @room else {
     return if @count { "--count needs --room" } else { none }
@@ -96,6 +97,14 @@ fn Options.conflict(self) -> LogLine? {
   } else {
     none
   }
+}
+
+// std/cli keeps only an option's last value, unless it's a list, which its help says to repeat. It
+// refuses a value that looks like an option, so only an operand after `--` can be mistaken for one.
+fn times_given(option: Str) -> Size {
+  words = Env.args()
+  end = words.find_where(word => word == "--") else words.size
+  words[..end].count(word => word.cut('=').0 == option)
 }
 
 fn read_inputs(options: Options) -> (Input, Input?) {

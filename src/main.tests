@@ -243,3 +243,11 @@ test "any other option may still be given again, and the last one counts" with s
     expect run_command("good --room hall --count --count --sliver 0 --sliver 25").stdout == tally
   })
 }
+
+test "a file that's named like the option isn't a second room" with scenarios {
+  with_tool(() => {
+    write_file("--room", squares)
+    expect run_command("--room hall --count -- --room") == CommandResult { stdout: tally }
+    expect run_command("good --room hall --count --out=--room=1") == CommandResult {}
+  })
+}
