@@ -20,24 +20,31 @@ test "a gap that tapers to a hairline isn't called one" {
 }
 
 // The model knows each tile's share of the floor, which is convex, and measures from those alone.
-// A repeat is `size` across and down, and tile i is named ti.
-type Model { shares: List<List<Vector>>, size: Vector }
+// It tries copies up to `reach` steps away along the first vector. Tile i is on line 2 * i + 4.
+type Model { shares: List<List<Vector>>, first: Vector, second: Vector, reach: Int = 2 }
+
+fn Model.upright(shares: [List<Vector>], size: Vector) -> Model {
+  Model { shares, first: vec2(size.x, 0.0), second: vec2(0.0, size.y) }
+}
+
+fn distance_from(share: [Vector], spot: Vector) -> F64 {
+  var least = F64.infinity(), is_inside = true
+  for i, from in share {
+    along = share[(i + 1) % share.size] - from
+    progress = ((spot - from).dot(along) / along.length_squared()).clamp(0.0, 1.0)
+    least = min(least, (from + along.scale(progress) - spot).length())
+    if along.cross(spot - from) < 0.0 { is_inside = false }
+  }
+
+  if is_inside { 0.0 } else { least }
+}
 
 fn Model.distance_to(self, tile: Size, spot: Vector) -> F64 {
-  share = @shares[tile]
   var least = F64.infinity()
-  for across in -2..=2 {
+  for across in -@reach..=@reach {
     for down in -2..=2 {
-      moved = spot + vec2(F64(across) * @size.x, F64(down) * @size.y)
-      var is_inside = true
-      for i, from in share {
-        along = share[(i + 1) % share.size] - from
-        progress = ((moved - from).dot(along) / along.length_squared()).clamp(0.0, 1.0)
-        least = min(least, (from + along.scale(progress) - moved).length())
-        if along.cross(moved - from) < 0.0 { is_inside = false }
-      }
-
-      if is_inside { return 0.0 }
+      moved = spot + @first.scale(F64(across)) + @second.scale(F64(down))
+      least = min(least, distance_from(@shares[tile], moved))
     }
   }
 
@@ -50,25 +57,48 @@ fn Model.width_at(self, spot: Vector) -> F64 {
   2.0 * (distances.min() else panic("there's a tile"))
 }
 
+fn Model.complaints(self, joint: F64, degrees: u8) -> List<Text> {
+  tiles = @shares.map(share => inset(share, joint / 2.0))
+  complaints(laid(joint, [@first, @second], tiles, degrees))
+}
+
+fn Model.expect_true_message(self, joint: F64, degrees: u8, probes: [Vector]) {
+  messages = @complaints(joint, degrees)
+  expect messages.size == 1
+  @expect_true_of(messages[0], degrees, probes)
+}
+
 // The message has to hold its own against a circle at each of the `probes`. A place is given to
 // three decimal places, so the width there may be off by 0.002 mm.
-fn Model.expect_true_message(self, joint: F64, degrees: u8, probes: [Vector]) {
-  repeat = [vec2(@size.x, 0.0), vec2(0.0, @size.y)]
-  tiles = @shares.map(share => inset(share, joint / 2.0))
-  messages = complaints(laid(joint, repeat, tiles, degrees))
-  expect messages.size == 1 and messages[0].contains(": gap near ")
-  found = messages[0]
-
+fn Model.expect_true_of(self, found: Str, degrees: u8, probes: [Vector]) {
+  expect found.contains(": gap near ")
   width = number_after(found, "about ")
-  place = vec2(number_after(found, "near "), number_after(found, ","))
-  spot = geometry.rotated(place, -F64(degrees).to_radians())
+  spot = point_after(found, "near ", degrees)
   for probe in probes { expect width >= @width_at(probe) / 2.0 }
-  expect width <= @width_at(spot) + 0.002
+  expect 0.0 < @width_at(spot) and width <= @width_at(spot) + 0.002
 
-  // A tile that bounds the circle is named, and none that's far from it.
-  named = List.filled_by(@shares.size, i => i).filter(i => found.contains("t{i} (line"))
-  expect named.any(tile => @distance_to(tile, spot) <= width / 2.0 + 0.004)
-  expect named.all(tile => @distance_to(tile, spot) <= 2.0 * width + 0.01)
+  // The very copy that bounds the circle is named, and no tile that's far from it.
+  named = copies_named(found, degrees)
+  expect named.any(((tile, shift)) => {
+    distance_from(@shares[tile], spot - shift) <= width / 2.0 + 0.004
+  })
+
+  expect named.all(((tile, _)) => @distance_to(tile, spot) <= 2.0 * width + 0.01)
+}
+
+// Turns the point back, with the floor.
+fn point_after(text: Str, label: Str, degrees: u8) -> Vector {
+  rest = text.cut_text(label).1 else panic("the message has that word")
+  point = vec2(number_after(text, label), number_after(rest, ","))
+  geometry.rotated(point, -F64(degrees).to_radians())
+}
+
+// Each tile that a message names, and its shift.
+fn copies_named(message: Str, degrees: u8) -> List<(Int, Vector)> {
+  message.split(')').list().filter(name => name.contains("(line ")).map(name => {
+    tile = (geometry.whole(number_after(name, "(line ")) - 4) / 2
+    (tile, if name.contains(" by ") { point_after(name, " by ", degrees) } else { vec2(0.0, 0.0) })
+  })
 }
 
 type Pull = Int where 0 <= it <= 4
@@ -94,7 +124,7 @@ test "a gap's message gives at least half of its widest circle, at a place that'
     corner.mix(vec2(20.0 * (corner.x / 20.0).round(), 20.0 * (corner.y / 20.0).round()), 0.7)
   })
 
-  model = Model { shares, size: vec2(60.0, 40.0) }
+  model = Model.upright(shares, vec2(60.0, 40.0))
   model.expect_true_message(if has_joint { 3.0 } else { 0.0 }, degrees, probes)
 }
 
@@ -112,7 +142,7 @@ test "so it does if the gap is far wider than the repeat" (between: [Stripe; 3],
     y += 1.0 + stripes[stripe]
   }
 
-  Model { shares, size: vec2(1.02, y) }.expect_true_message(0.0, degrees, probes)
+  Model.upright(shares, vec2(1.02, y)).expect_true_message(0.0, degrees, probes)
 }
 
 type Wedges = Int where 1 <= it <= 12
@@ -132,5 +162,55 @@ test "so it does among sharp points that are only just too small" (per_side: Wed
     inset([vec2(0.0, 0.0), rim[0], rim[1]], 0.006)
   })
 
-  Model { shares, size: vec2(100.0, 100.0) }.expect_true_message(0.0, degrees, [vec2(0.0, 0.0)])
+  Model.upright(shares, vec2(100.0, 100.0)).expect_true_message(0.0, degrees, [vec2(0.0, 0.0)])
+}
+
+// A plank's size, and where it's laid.
+data Plank { size: Vector, place: Vector = vec2(0.0, 0.0), turn: F64 = 0.0 }
+
+// Planks with a 2 mm joint, on the repeat of a herringbone of the first.
+fn Model.herringbone(planks: [Plank]) -> Model {
+  shares = planks.map(plank => {
+    (right, bottom) = (plank.size.x + 1.0, plank.size.y + 1.0)
+    corners: List<Vector> = [
+      vec2(-1.0, -1.0),
+      vec2(right, -1.0),
+      vec2(right, bottom),
+      vec2(-1.0, bottom),
+    ]
+    corners.map(corner => geometry.rotated(corner, plank.turn.to_radians()) + plank.place)
+  })
+
+  (length, width) = (planks[0].size.x + 2.0, planks[0].size.y + 2.0)
+  reach = 3 + geometry.whole(2.0 * length / width)
+  Model { shares, first: vec2(width, width), second: vec2(length, -length), reach }
+}
+
+// Spots all over one cell.
+fn Model.probes(self) -> List<Vector> {
+  List.filled_by(60, i => @first.scale(F64(i % 3) / 3.0) + @second.scale(F64(i) / 60.0))
+}
+
+test "a herringbone with the wrong turns has its gap reported on bare floor" {
+  [_, gap] = complaints(
+    "joint 2; repeat 152,152 1202,-1202; shape plank 0,0 1200,0 1200,150 0,150; "
+      + "tile plank at 0,0 turn 135 color tan;; tile plank at 150,152 turn 45 color tan"
+  ) else panic("there's an overlap and a gap")
+
+  size = vec2(1200.0, 150.0)
+  model = Model.herringbone([
+    Plank { size, turn: 135.0 },
+    Plank { size, place: vec2(150.0, 152.0), turn: 45.0 },
+  ])
+
+  model.expect_true_of(gap, 0, model.probes())
+}
+
+test "a herringbone with a plank left out has its gap measured to the nearest plank" {
+  [gap] = complaints(
+    "joint 2; repeat 72,72 502,-502; shape plank 0,0 500,0 500,70 0,70; tile plank at 0,0 color tan"
+  ) else panic("there's only a gap")
+
+  model = Model.herringbone([Plank { size: vec2(500.0, 70.0) }])
+  model.expect_true_of(gap, 0, model.probes())
 }
