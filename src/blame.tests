@@ -20,7 +20,7 @@ test "a gap that tapers to a hairline isn't called one" {
 }
 
 // The model knows each tile's share of the floor, which is convex, and measures from those alone.
-// It tries copies up to `reach` steps away along the first vector. Tile i is on line 2 * i + 4.
+// It tries copies up to `reach` steps of the first vector from a spot. Tile i is on line 2 * i + 4.
 type Model { shares: List<List<Vector>>, first: Vector, second: Vector, reach: Int = 2 }
 
 fn Model.upright(shares: [List<Vector>], size: Vector) -> Model {
@@ -40,10 +40,13 @@ fn distance_from(share: [Vector], spot: Vector) -> F64 {
 }
 
 fn Model.distance_to(self, tile: Size, spot: Vector) -> F64 {
+  (offset, area) = (spot - @shares[tile][0], @first.cross(@second))
+  home = @first.scale((offset.cross(@second) / area).round())
+    + @second.scale((@first.cross(offset) / area).round())
   var least = F64.infinity()
   for across in -@reach..=@reach {
     for down in -2..=2 {
-      moved = spot + @first.scale(F64(across)) + @second.scale(F64(down))
+      moved = spot - home + @first.scale(F64(across)) + @second.scale(F64(down))
       least = min(least, distance_from(@shares[tile], moved))
     }
   }
@@ -213,4 +216,32 @@ test "a herringbone with a plank left out has its gap measured to the nearest pl
 
   model = Model.herringbone([Plank { size: vec2(500.0, 70.0) }])
   model.expect_true_of(gap, 0, model.probes())
+}
+
+type Slenderness = Int where 2 <= it <= 12
+type Offset = Int where -100 <= it <= 100
+type Turn = Int where 0 <= it < 24
+
+// Where a plank goes, in steps of 3 mm and of 15°.
+data Placing { x: Offset, y: Offset, turn: Turn }
+
+type Placings = List<Placing> where 1 <= it.size <= 3
+
+// These cells are slender and slanted, so a gap may run through many of them.
+test "a gap's message is true wherever planks are laid" (
+  slenderness: Slenderness,
+  placings: Placings,
+  degrees: u8,
+) {
+  set_time_limit(120s)
+  model = Model.herringbone(placings.map(placing => Plank {
+    size: vec2(50.0 * F64(slenderness), 50.0),
+    place: vec2(F64(placing.x), F64(placing.y)).scale(3.0),
+    turn: 15.0 * F64(placing.turn),
+  }))
+
+  match model.complaints(2.0, degrees).first_where(found => found.contains(": gap near ")) {
+    some(gap) => model.expect_true_of(gap, degrees, model.probes())
+    none => expect model.probes().all(probe => model.width_at(probe) <= 0.011)
+  }
 }
