@@ -18,7 +18,8 @@
 6. Every rejection names the line or the tiles at fault.
 7. Only a pattern that passes is drawn, and the drawing shows every tile in the patch.
 8. A row of teeth never lets a channel that's wider than the joint pass as grout.
-9. A gap is never reported as less than half as wide as it is, or as wider than it is at that place.
+9. A gap's message names bare floor, and the tile that's nearest to it. The gap is never reported as
+   less than half as wide as it is, or as wider than it is at that place.
 10. Every tile on a room's floor is counted exactly once, as whole or cut, however the motif and
     repeat vectors are written, and however many areas it reaches into.
 11. A room's drawing shows just the tiles that are counted.
@@ -43,8 +44,8 @@
 - A row of teeth is fine enough to face a joint with its tips if each notch between them would pass
   in a straight edge. With a 3 mm joint, that's tips up to about 1.2 mm apart for square teeth, and
   2.3 mm for 30° ones.
-- The tiles named for a gap are those in sight of its place, whose half joints come within twice the
-  gap's width of it.
+- The tiles named for a gap are those in sight of its place, in the cells around it, whose half joints
+  come within twice the gap's width of it. The nearest is the one whose half joint comes closest.
 - A part of a tile that's thinner than the tolerance can lie on another unnoticed, if the joint is 0.
 - Neighboring corners of a shape have to be over 0.01 mm apart, so don't repeat the first at the end.
 - A turn is from -360 to 360 degrees.

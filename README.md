@@ -69,7 +69,7 @@ or hole, where there are any, so mend those and run it again. Here the dot is 1 
     -:9: gap near 148.329,0: the 4 mm joint leaves about 0.707 mm of bare floor beside octagon (line 9) and dot (line 10, shifted by 0,-204); the repeat is on line 4
 
 A gap's width is that of the circle of bare floor at the place named. It's at least half that of the
-widest circle that fits in the gap.
+widest circle that fits in the gap. The tiles that are named include the nearest to that place.
 
 ## Limits of the rules for corners
 
@@ -209,8 +209,8 @@ Only tested:
   mosaics.
 - **The refusals before the search,** of a repeat that's shorter than the joint, or a tile that's too
   large for the cell.
-- **The messages,** and so which line and tiles they name. A gap's width and place are compared with
-  measured circles.
+- **The messages,** and so which line and tiles they name. A gap's width, place and nearest tile are
+  compared with measured circles, on upright and slanted repeats.
 - **The drawing.** Each polygon and its color is compared with a plain list of the tiles' copies.
 - **That a room's count has every tile on the floor once, and that its drawing shows just those.** This
   is reading the room, choosing which copies to try, judging and measuring them, choosing their areas,

@@ -25,8 +25,9 @@ type Placed { tile: Size, shift: Point }
 
 type Wall { owner: Placed, edge: Edge }
 
-// A circle of bare floor, and the walls in the cells around it.
-type Opening { middle: Vector, width: F64, walls: List<Wall> }
+// A place, and the walls in the cells around it. Those have the wall that's closest to this place,
+// and every outline that covers it, but they can't be trusted for any other.
+type Opening { middle: Vector, walls: List<Wall> }
 
 pub fn overlap(pattern: Pattern, cell: Cell, spot: Point) -> Problem {
   [first, second, ..] = nearest_first(pattern, cell, spot) else panic("two tiles reach the spot")
@@ -48,12 +49,12 @@ pub fn gap(pattern: Pattern, cell: Cell, stops: [Stops], spot: Point) -> Problem
   })
 
   opening = wide_opening(cell, outlines, spot)
-  (walls, middle) = (opening.walls, opening.middle)
-  near = walls.filter(wall => wall.edge.distance_to(middle) <= widths_beside * opening.width)
+  (walls, middle, width) = (opening.walls, opening.middle, opening.width())
+  near = walls.filter(wall => wall.edge.distance_to(middle) <= widths_beside * width)
   around = [closest_wall(walls, middle).owner] + seen_from(near, middle)
   accuse(pattern, around, Point.nearest_to(middle), "gap", names => {
     joint = lengths.show(pattern.joint)
-    "the {joint} mm joint leaves about {millimeters(opening.width)} of bare floor beside {names}"
+    "the {joint} mm joint leaves about {millimeters(width)} of bare floor beside {names}"
   })
 }
 
@@ -63,7 +64,7 @@ fn wide_opening(cell: Cell, outlines: [List<Point>], spot: Point) -> Opening {
   var best = opening_near(cell, outlines, spot), wanted = 0.0
   lane = cell.widest_lane(outlines)
   loop {
-    wanted = widening * max(wanted, best.width)
+    wanted = widening * max(wanted, best.width())
     room = (wanted - F64(lengths.tolerance)) / 2.0
     found = if lane.width >= 2.0 * room {
       lane.middle
@@ -90,29 +91,49 @@ fn fences(outlines: [List<Point>], room: F64) -> List<List<Point>> {
   }))
 }
 
+// Moves a spot that's outside all the outlines to the middle of its opening. That can lead out
+// along a narrow arm, or so far that it passes through walls that weren't known at the start.
 fn opening_near(cell: Cell, outlines: [List<Point>], spot: Point) -> Opening {
-  var nearby = List<Placed>()
-  for index, outline in outlines {
-    each_shift_near(cell, spot, outline, shift => nearby.push(Placed { tile: index, shift }))
-  }
-
-  walls = walls_of(nearby, placed => geometry.shifted(outlines[placed.tile], placed.shift))
-  middle = roomiest_near(walls, spot)
-  Opening { middle, width: 2.0 * room_around(walls, middle) + F64(lengths.tolerance), walls }
+  found = Opening.at(cell, outlines, spot.vector())
+  moved = Opening.at(cell, outlines, centered(found.walls, spot))
+  if moved.is_bare() and moved.room() > found.room() { moved } else { found }
 }
 
-pub fn pool(pattern: Pattern, cell: Cell, spot: Point) -> Problem {
-  nearby = nearest_first(pattern, cell, spot)
+fn Opening.at(cell: Cell, outlines: [List<Point>], middle: Vector) -> Opening {
+  var walls = List<Wall>()
+  for tile, outline in outlines {
+    edges = geometry.edges(outline)
+    each_shift_near(cell, Point.nearest_to(middle), outline, shift => {
+      for edge in edges {
+        walls.push(Wall { owner: Placed { tile, shift }, edge: edge.shifted(shift) })
+      }
+    })
+  }
 
+  Opening { middle, walls }
+}
+
+// Whether no outline goes around it. One that crosses itself may do so twice.
+fn Opening.is_bare(self) -> Bool {
+  crossed = @walls.filter(wall => wall.edge.hit_by(@middle, vec2(1.0, 0.0)) is not none)
+  crossed.sum(wall => wall.edge.direction().y.sign()) <= 0
+}
+
+fn Opening.room(self) -> F64 { way_out(@walls, @middle).length() }
+
+// The width of its circle of bare floor, if the outlines allow the tolerance.
+fn Opening.width(self) -> F64 { 2.0 * @room() + F64(lengths.tolerance) }
+
+pub fn pool(pattern: Pattern, cell: Cell, spot: Point) -> Problem {
   // Growing the tiles until the joints close leaves only the pool open.
   closing = pattern.joint + 2 * lengths.tolerance
-  walls = walls_of(nearby, placed => joints.clearance(placed.corners(pattern), closing))
-  middle = roomiest_near(walls, spot)
+  opening =
+    opening_near(cell, pattern.tiles.map(tile => joints.clearance(tile.corners, closing)), spot)
   widest = millimeters(joints.widest_pool * F64(pattern.joint))
   accuse(
     pattern,
-    [nearby[0]] + seen_from(walls, middle),
-    Point.nearest_to(middle),
+    [nearest_first(pattern, cell, spot)[0]] + seen_from(opening.walls, opening.middle),
+    Point.nearest_to(opening.middle),
     "hole",
     names => {
       "joints may meet in a pool about {widest} across, but a wider one lies between {names}"
@@ -144,10 +165,6 @@ fn each_shift_near(cell: Cell, spot: Point, outline: [Point], visit: fn(Point)) 
   cell.each_shift_onto([spot.minus(diagonal), spot.plus(diagonal)], outline, visit)
 }
 
-fn walls_of(tiles: [Placed], outline: fn(Placed) -> List<Point>) -> List<Wall> {
-  tiles.flat_map(owner => geometry.edges(outline(owner)).map(edge => Wall { owner, edge }))
-}
-
 fn first_hit(walls: [Wall], start: Vector, heading: Vector) -> (Vector, Placed)? {
   var least = F64.infinity(), owner: Placed? = none
   for wall in walls {
@@ -165,12 +182,6 @@ fn chord(walls: [Wall], spot: Vector, heading: Vector) -> (Vector, Vector)? {
   (from, _) = try first_hit(walls, spot, heading.scale(-1.0))
   (to, _) = try first_hit(walls, spot, heading)
   (from, to)
-}
-
-// Centering can lead out of a hole, along a narrow arm of it.
-fn roomiest_near(walls: [Wall], spot: Point) -> Vector {
-  (found, moved) = (spot.vector(), centered(walls, spot))
-  if room_around(walls, moved) > room_around(walls, found) { moved } else { found }
 }
 
 // The search may have stopped in a corner of a hole, where it looks smaller than it is.
@@ -199,8 +210,6 @@ fn closest_wall(walls: [Wall], spot: Vector) -> Wall {
 fn way_out(walls: [Wall], spot: Vector) -> Vector {
   closest_wall(walls, spot).edge.nearest_point(spot) - spot
 }
-
-fn room_around(walls: [Wall], spot: Vector) -> F64 { way_out(walls, spot).length() }
 
 fn seen_from(walls: [Wall], spot: Vector) -> List<Placed> {
   // The half step keeps a ray from slipping along the seam between two tiles.
