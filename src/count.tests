@@ -297,3 +297,62 @@ test "a tile is still counted if its only part is made of two areas' hairlines" 
     total: 0 whole, 1 cut
     """
 }
+
+test "a strip beyond a wall is a sliver, though its tile has a larger piece" {
+  tiles = """
+    joint 3
+    repeat 603,0 0,603
+    shape square 0,0 600,0 600,600 0,600
+    tile square at 0,0 color tan
+    """
+  flat = """
+    walls 0,0 1690,0 1690,1203 0,1203
+    walls 1790,0 3012,0 3012,1203 1790,1203
+    """
+
+  expect counted(tiles, flat) == """
+    square #d2b48c: 8 whole, 2 cut
+    area 1: 4 whole, 2 cut
+    area 2: 4 whole, 0 cut
+    total: 8 whole, 2 cut
+    sliver: square #d2b48c, 3% left, from 1790,0 to 1806,600
+    sliver: square #d2b48c, 3% left, from 1790,603 to 1806,1203
+    """
+}
+
+test "each piece that a fixture leaves is judged by itself" {
+  hall = """
+    walls 0,0 306,0 306,100 0,100
+    fixture 60,-1 99,-1 99,101 60,101 // leaves 60% and 1%
+    fixture 108,-1 196,-1 196,101 108,101 // leaves 5% and 7%
+    fixture 211,-1 301,-1 301,90 211,90 // leaves one piece, like a U
+    """
+
+  expect counted(squares, hall) == """
+    square #ffffff: 0 whole, 3 cut
+    total: 0 whole, 3 cut
+    sliver: square #ffffff, 1% left, from 99,0 to 100,100
+    sliver: square #ffffff, 5% left, from 103,0 to 108,100
+    sliver: square #ffffff, 7% left, from 196,0 to 203,100
+    sliver: square #ffffff, 19% left, from 206,0 to 306,100
+    """
+}
+
+test "a corner or a hairline doesn't join two pieces, and a hairline doesn't split one" {
+  flat = """
+    walls 0,0 216,0 216,100 0,100
+    walls 216.004,0 280,0 280,100 216.004,100 // a hairline doesn't split the third tile
+    fixture 30,-1 101,-1 101,30 30,30 // the first tile's pieces meet only at 30,30
+    fixture -1,30 30,30 30,101 -1,101
+    fixture 113,0.004 153,0.004 153,101 113,101 // a hairline doesn't join the second tile's pieces
+    """
+
+  expect counted(squares, flat) == """
+    square #ffffff: 0 whole, 3 cut
+    area 1: 0 whole, 3 cut
+    area 2: 0 whole, 0 cut
+    total: 0 whole, 3 cut
+    sliver: square #ffffff, 9% left, from 0,0 to 30,30
+    sliver: square #ffffff, 10% left, from 103,0 to 113,100
+    """
+}
