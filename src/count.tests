@@ -1,4 +1,7 @@
+import graph
 import ./floor { check }
+import ./geometry { Bounds, Point }
+import ./helpers { number_after }
 import ./room as rooms
 
 fn counted(tiles: Str, hall: Str, limit: Percent = default_sliver_limit) -> Text {
@@ -355,4 +358,73 @@ test "a corner or a hairline doesn't join two pieces, and a hairline doesn't spl
     sliver: square #ffffff, 9% left, from 0,0 to 30,30
     sliver: square #ffffff, 10% left, from 103,0 to 113,100
     """
+}
+
+// In micrometers. Where two seams cross, the diagonal is still a hairline.
+type SeamWidth = Int where 1 <= it <= 7
+
+// A 100 mm square is ruled into four rows and columns of blocks, with a hairline seam around each.
+// That makes nine rows and columns of cells, and a fixture may cover any cell.
+data Ruling { is_covered: [Bool; 81], seam: SeamWidth, degrees: u8 }
+
+fn Ruling.corners_of(self, cell: Size) -> List<Point> {
+  seam = 1000 * @seam
+  rules = [0, 10, 30, 60].flat_map(at => [at * lengths.millimeter, at * lengths.millimeter + seam])
+    + [100 * lengths.millimeter - seam, 100 * lengths.millimeter]
+  (x, y) = (cell % 9, cell / 9)
+  Bounds {
+    low: Point { x: rules[x], y: rules[y] },
+    high: Point { x: rules[x + 1], y: rules[y + 1] },
+  }.corners().map(corner => corner.turned(F64(@degrees)))
+}
+
+// Seams make no difference, so a piece is a set of uncovered blocks that are side by side.
+fn Ruling.pieces(self) -> List<Remnant> {
+  blocks =
+    List.filled_by(16, i => 10 + i / 4 * 18 + i % 4 * 2).filter(cell => not @is_covered[cell])
+  groups = blocks.map(first => {
+    graph
+      .reachable([first], cell => blocks.filter(other => (other - cell).abs() is 2 | 18))
+      .keys()
+      .sorted()
+  })
+
+  Set.of(groups).keys().map(group => Remnant {
+    percent: group.sum(cell => (cell % 9 + 1) / 2 * ((cell / 9 + 1) / 2)),
+    bounds: Bounds.around(group.flat_map(cell => @corners_of(cell))),
+  })
+}
+
+fn is_near(line: Str, label: Str, point: Point) -> Bool {
+  rest = line.cut_text(label).1 else panic("a sliver's line has both corners")
+  (number_after(line, label) - F64(point.x) / 1e6).abs() < 0.03
+    and (number_after(rest, ",") - F64(point.y) / 1e6).abs() < 0.03
+}
+
+test "every piece under the limit is listed once, whatever else is left of its tile" (
+  ruling: Ruling,
+  limit: Percent,
+) {
+  set_time_limit(120s)
+  floor = check(pattern.parse(squares))
+  turn = F64(ruling.degrees)
+  room = Room {
+    areas: [floor.pattern.tiles[0].corners.map(corner => corner.turned(turn))],
+    fixtures: List
+      .filled_by(81, i => i)
+      .filter(i => ruling.is_covered[i])
+      .map(i => ruling.corners_of(i)),
+    start: rooms.Start { turn },
+  }
+
+  listed = lines(floor, room, limit).filter(line => line.starts_with("sliver"))
+  slivers = ruling.pieces().filter(piece => piece.percent < limit)
+  expect listed.size == slivers.size
+  for sliver in slivers {
+    expect listed.any(line => {
+      line.contains(" {sliver.percent}% ")
+        and is_near(line, "from ", sliver.bounds.low)
+        and is_near(line, "to ", sliver.bounds.high)
+    })
+  }
 }

@@ -34,7 +34,7 @@ def exact(points):
 
 
 def trapezoids(outlines):
-    """Cuts the first outline wherever any edges meet. Gives each piece's area, its corners, and
+    """Cuts the first outline wherever any edges meet. Gives each part's area, its corners, and
     which outlines it's in."""
     lines = []
     for owner, outline in enumerate(outlines):
@@ -59,26 +59,43 @@ def trapezoids(outlines):
                 yield area, [(left[0], top), (right[0], top), (left[1], bottom), (right[1], bottom)], inside
 
 
+def are_joined(first, second):
+    """Whether two trapezoids share some length of a side, and not just a corner."""
+    for a, b in ((first[1], second[1]), (second[1], first[1])):
+        if (a[1], a[3]) == (b[0], b[2]) or a[2][1] == b[0][1] and max(a[2], b[0]) < min(a[3], b[1]):
+            return True
+    return False
+
+
+def pieces_of(parts):
+    pieces = []
+    for part in parts:
+        joined = [piece for piece in pieces if any(are_joined(part, other) for other in piece)]
+        pieces = [piece for piece in pieces if piece not in joined] + [sum(joined, [part])]
+    return pieces
+
+
 def model(repeat, tiles, areas, fixtures, start, degrees):
-    """Gives the count's lines, with every cut tile under 100% as a sliver, and the tiles' corners."""
+    """Gives the count's lines, with every piece under 100% as a sliver, and the tiles' corners."""
     turn = cmath.rect(1, math.radians(degrees))
     counts, by_area, slivers, laid = [[0, 0] for _ in tiles], [[0, 0] for _ in areas], [], []
     for (kind, tile), i, j in itertools.product(enumerate(tiles), range(-12, 13), range(-12, 13)):
         corners = [(p + i * repeat[0] + j * repeat[1]) * turn + start for p in tile]
         if abs(corners[0]) > 520:
             continue
-        pieces = list(trapezoids([exact(outline) for outline in [corners, *areas, *fixtures]]))
-        kept = [piece for piece in pieces if 0 < max(piece[2]) <= len(areas)]  # In an area, and in no fixture.
+        parts = list(trapezoids([exact(outline) for outline in [corners, *areas, *fixtures]]))
+        kept = [part for part in parts if 0 < max(part[2]) <= len(areas)]  # In an area, and in no fixture.
         if not kept:
             continue
         laid.append(" ".join(shown([nearest(n * 1000) for n in p]) for p in exact(corners)))
-        counts[kind][len(kept) < len(pieces)] += 1
-        first_area = min(owner for piece in kept for owner in piece[2] - {0})
-        by_area[first_area - 1][len(kept) < len(pieces)] += 1
-        percent = nearest(100 * sum(piece[0] for piece in kept) / sum(piece[0] for piece in pieces))
-        if percent < 100:
-            xs, ys = zip(*([nearest(nearest(n * 10**6) / Fraction(1000)) for n in p] for piece in kept for p in piece[1]))
-            slivers.append((min(ys), min(xs), max(ys), max(xs), kind, percent))
+        counts[kind][len(kept) < len(parts)] += 1
+        first_area = min(owner for part in kept for owner in part[2] - {0})
+        by_area[first_area - 1][len(kept) < len(parts)] += 1
+        for piece in pieces_of(kept):
+            percent = nearest(100 * sum(part[0] for part in piece) / sum(part[0] for part in parts))
+            if percent < 100:
+                xs, ys = zip(*([nearest(nearest(n * 10**6) / Fraction(1000)) for n in p] for part in piece for p in part[1]))
+                slivers.append((min(ys), min(xs), max(ys), max(xs), kind, percent))
     lines = [f"t{kind} #ff0000: {whole} whole, {cut} cut" for kind, (whole, cut) in enumerate(counts)]
     if len(areas) > 1:
         lines += [f"area {number}: {whole} whole, {cut} cut" for number, (whole, cut) in enumerate(by_area, 1)]
