@@ -82,13 +82,7 @@ fn wide_opening(cell: Cell, outlines: [List<Point>], spot: Point) -> Opening {
 // A rectangle around each edge. A spot outside them all has `room` around it, and one that has
 // 1.41 times that is outside them all.
 fn fences(outlines: [List<Point>], room: F64) -> List<List<Point>> {
-  outlines.flat_map(outline => geometry.edges(outline).map(edge => {
-    along = edge.direction().vector().normalize_or_zero().scale(room)
-    (from, to, out) =
-      (edge.from.vector() - along, edge.to.vector() + along, vec2(along.y, -along.x))
-    corners: List<Vector> = [from + out, to + out, to - out, from - out]
-    corners.map(Point.nearest_to)
-  }))
+  outlines.flat_map(outline => geometry.edges(outline).map(edge => edge.thickened(room)))
 }
 
 // Moves a spot that's outside all the outlines to the middle of its opening. That can lead out

@@ -92,6 +92,14 @@ pub fn Edge.shifted(self, shift: Point) -> Edge {
 
 pub fn Edge.reversed(self) -> Edge { Edge { from: @to, to: @from } }
 
+// A clockwise rectangle that reaches this far from the edge, on both sides and at both ends.
+pub fn Edge.thickened(self, distance: F64) -> List<Point> {
+  along = @direction().vector().normalize_or_zero().scale(distance)
+  (from, to, out) = (@from.vector() - along, @to.vector() + along, vec2(along.y, -along.x))
+  corners: List<Vector> = [from + out, to + out, to - out, from - out]
+  corners.map(Point.nearest_to)
+}
+
 // This is positive on the inner side of a clockwise outline's edge, and 0 in line with it.
 pub fn Edge.side_of(self, point: Point) -> i128 { @direction().cross(point.minus(@from)) }
 

@@ -12,8 +12,11 @@ type Border { side: Side, bottom: Int, winding: Int }
 
 // Returns pieces that cover, once, every spot that the outline goes clockwise around. The outline
 // may cross itself, as a grown tile's does.
-pub fn slice(polygon: [Point]) -> List<Piece> {
-  var waiting = geometry.edges(polygon).filter_map(border_of).sorted_by(border => -border.side.y)
+pub fn slice(polygon: [Point]) -> List<Piece> { slice_within(geometry.edges(polygon)) }
+
+// The same for the edges of several outlines, where one that runs counterclockwise takes away.
+pub fn slice_within(edges: [Edge]) -> List<Piece> {
+  var waiting = edges.filter_map(border_of).sorted_by(border => -border.side.y)
   var active = List<Border>(), pieces = List<Piece>()
   var top = waiting.last()?.side.y else return []
   loop {

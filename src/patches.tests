@@ -1,0 +1,45 @@
+import ./geometry { Bounds }
+import ./lengths { millimeter }
+
+fn point(x: Int, y: Int, degrees: u8) -> Point {
+  Point { x, y }.times(millimeter).turned(F64(degrees))
+}
+
+// Nine cells, each 2 mm square, have twelve sides between them.
+fn sides() -> List<(Int, Int)> {
+  List.filled_by(6, i => (i / 2 * 3 + i % 2, i / 2 * 3 + i % 2 + 1))
+    + List.filled_by(6, i => (i, i + 3))
+}
+
+fn barrier_between(first: Int, second: Int, degrees: u8) -> Edge {
+  Edge {
+    from: point(second % 3 * 2, second / 3 * 2, degrees),
+    to: point(first % 3 * 2 + 2, first / 3 * 2 + 2, degrees),
+  }
+}
+
+test "cells are in one patch if there's a way between them" (is_shut: [Bool; 12], degrees: u8) {
+  var barriers = List<Edge>(), ways = List<(Int, Int)>()
+  for i, (first, second) in sides() {
+    if is_shut[i] {
+      barriers.push(barrier_between(first, second, degrees))
+    } else {
+      ways.extend([(first, second), (second, first)])
+    }
+  }
+
+  square = Bounds { low: geometry.origin, high: point(6, 6, 0) }.corners()
+  patches = Patches.of(square.map(corner => corner.turned(F64(degrees))), barriers)
+  labels = List.filled_by(9, cell => {
+    patches.at(point(cell % 3 * 2 + 1, cell / 3 * 2 + 1, degrees)) else panic("it's inside")
+  })
+
+  for cell, label in labels {
+    reached = graph.reachable([cell], from => ways.filter(way => way.0 == from).map(way => way.1))
+    for other in 0..9 { expect (labels[other] == label) == reached.has(other) }
+    expect (patches.area(label) / F64(millimeter).powi(2) - 4.0 * F64(reached.size)).abs() < 0.001
+  }
+
+  expect patches.at(point(7, 3, degrees)) is none and patches.at(point(3, -1, degrees)) is none
+  expect barriers.all(barrier => patches.at(barrier.from) is none)
+}
