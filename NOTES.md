@@ -1,11 +1,10 @@
 # Notes
 
 ## Open questions
-- **How should a tile that reaches into several areas be counted?** It may lie across a doorway, under
-  a thin wall or where areas overlap. "The tiles to be laid there" could put it in each area's line,
-  but rule 10 counts a tile once. So it's judged against the whole floor, and goes in the line of the
-  first area that has a part of it. The total can then be less than the sum of separate files' totals,
-  which matters if the pieces on both sides of a wall can't be cut from one tile.
+- **Does a cut that tapers to under 0.01 mm still split a tile?** Parts that meet only at a corner are
+  separate, but a hairline doesn't split a piece, and the tip of a sharp wedge is both. A cut counts
+  right to its tip, as a part that's left does, so it splits. Two areas whose shared wall opens from 0
+  to 0.02 mm along one straight side of each therefore leave two pieces, and may list a sliver.
 
 ## Rules that must always hold
 1. A pattern that passes has no bare floor: every spot is under a tile or a joint.
@@ -28,6 +27,7 @@
 14. A room with one `walls` line gets the answers that it did before there were areas, with no area
     line. With more, every area has a line, and those add up to the total.
 15. Which line endings a file uses never changes an answer, or the number of a line in a message.
+16. Every piece under the limit is listed exactly once, whatever else is left of its tile.
 
 ## Other rules that a user would notice
 - A notch in a tile that's narrower than the joint is filled with grout. But if it flares, as a
@@ -58,8 +58,10 @@
 - A part of a tile is as wide as the widest circle that fits in it, as a gap is. But a hairline is
   still one where it forks, or turns a corner of 30° or more, though a wider circle fits there.
 - A sliver's box leaves out the parts up to 0.01 mm wide, even those that are joined to the rest. It
-  does include the tip of a wider part that tapers, and may include a stub under 0.02 mm long. Its
-  percentage is of all the area that's left.
+  does include the tip of a wider part that tapers, and may include a stub under 0.02 mm long.
+- If a tile is left in one piece, its percentage is of all the area that's left, even in hairlines. If
+  it's in several, each leaves out the hairlines that lead from it, and takes in any hairline crack
+  that runs through it.
 - A tile with no part over 0.01 mm wide, on the floor or off it, is whole if most of its outline is
   on the floor, and otherwise left out.
 - A hairline of a tile in one area doesn't put it in that area's line, unless no area has more of it

@@ -125,9 +125,12 @@ the floor, and a thin dark line for the walls and fixtures. `--count` gives this
 - A tile is judged at its real size, without grout. It's left out if none of it is on the floor, whole
   if all of it is, and otherwise one cut tile, even if it's pierced or split. A part up to 0.01 mm
   wide, on or off the floor, is put down to rounding.
-- A cut tile is a sliver if under 25% of it is left, to the nearest percent with halves going up.
+- Each piece of a cut tile is judged by itself. A piece is a part that's joined up on the floor, even
+  around a fixture or through several areas. Parts that meet only at a corner are separate pieces. A
+  hairline of up to 0.01 mm isn't a piece, doesn't join two, and doesn't split one.
+- A piece is a sliver if it's under 25% of the whole tile, to the nearest percent with halves going up.
   `--sliver PERCENT` sets another limit, from 0 to 100. Slivers don't change the exit code.
-- A sliver's line gives the top left and bottom right of the box around what's left. They're listed
+- A sliver's line gives the top left and bottom right of the box around that piece. They're listed
   from top to bottom, and then from left to right.
 
 A 20 m square hall of 22 mm mosaic is drawn in a second or two, or in about five as 10,000 areas. The
@@ -162,9 +165,8 @@ With two or more, the count covers them all, and has a line for each, numbered i
 Areas may touch or overlap, and together they make one floor. A tile that reaches into several is
 counted once, in the first of them, so the areas' lines add up to the total.
 - Where areas meet, as the hall and the kitchen do, the tiles run across uncut.
-- A tile that shows on both sides of a wall is one cut tile, like one that a fixture splits. Its
-  share that's left, and a sliver's box, take in all its pieces. To allow a tile for each side, count
-  the areas in separate files.
+- A tile that shows on both sides of a wall is one cut tile, like one that a fixture splits, and
+  either piece may be a sliver. To allow a tile for each side, count the areas in separate files.
 
 ## What's left out
 
@@ -197,7 +199,7 @@ Proved, whenever the program runs to its end:
   or cut tile is given one area.
 - **The areas' counts add up to the total.** Tiles are added a group at a time, and a group goes only
   to its own area, as whole or cut by its verdict. That the numbers are right is only tested.
-- **A cut tile's share, once it's measured, is rounded to the nearest percent,** with halves going up.
+- **A piece's share of its tile, once it's measured, is rounded to the nearest percent,** with halves going up.
 
 Only tested:
 - **That the outlines are the right ones.** This is reading the file, growing the tiles by their
@@ -217,6 +219,9 @@ Only tested:
   counting the tiles in a group, adding each group once, and writing the lines. Counts, slivers and
   polygons are compared with an exact model on random rooms of one to four areas. Hairlines are tried
   at many angles, and one floor is written in many ways. The mask is only tested as text.
+- **That each piece under the limit is listed once.** The exact model finds the pieces too, and a second
+  one rules tiles into blocks with hairlines. Necks and cracks are tried on each side of 0.01 mm.
+- **That line endings never change an answer,** and that a second `--room` is refused.
 - **That the command does give the drawing or the count** when the files pass, and exits with 0.
 - **That the output is never saved over the pattern or the room.**
 - **That the program always ends without a crash.**

@@ -67,7 +67,7 @@ fn Totals.lines(self) -> List<Text> {
 
 data KindCount { tally: Tally = Tally {}, slivers: List<Remnant> = [] }
 
-// A cut tile is a sliver if what's left is under the limit.
+// Each piece of a cut tile is a sliver if it's under the limit.
 pub fn lines(floor: Floor, room: Room, sliver_limit: Percent) -> List<Text> {
   layout = Layout.of(floor, room)
   var counts = Map<Kind, KindCount>(), totals = Totals(room.areas.size)
@@ -78,8 +78,8 @@ pub fn lines(floor: Floor, room: Room, sliver_limit: Percent) -> List<Text> {
       totals.add(batch)
 
       // A batch that's cut has only one tile.
-      if batch.fit is :cut(remnant) and remnant.percent < sliver_limit {
-        count.slivers.push(remnant)
+      if batch.fit is :cut(pieces) {
+        count.slivers.append(pieces.filter(piece => piece.percent < sliver_limit))
       }
     }
   }

@@ -253,13 +253,14 @@ test "the areas share the start" {
 // An area that's one row of squares deep.
 fn strip(left: Str, right: Str) -> Text { "walls {left},0 {right},0 {right},100 {left},100\n" }
 
-test "a tile that's split by a wall is one cut tile, with one sliver" {
+test "a tile that's split by a wall is one cut tile, with a sliver on each side" {
   expect counted(squares, strip("193", "306") + strip("0", "108")) == """
     square #ffffff: 2 whole, 1 cut
     area 1: 1 whole, 1 cut
     area 2: 1 whole, 0 cut
     total: 2 whole, 1 cut
-    sliver: square #ffffff, 15% left, from 103,0 to 203,100
+    sliver: square #ffffff, 5% left, from 103,0 to 108,100
+    sliver: square #ffffff, 10% left, from 193,0 to 203,100
     """
 }
 

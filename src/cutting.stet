@@ -1,16 +1,17 @@
 // Judges how much of a tile is on a room's floor.
 import ./geometry { Bounds, Edge, Point }
-import ./hairlines
+import ./hairlines { Border, Run }
 import ./index { Index }
+import ./patches { Patches }
 import ./region { Region, Stretch }
 import ./room { Room }
 
 pub type Percent = Int where 0 <= it <= 100
 
-// What's left of a cut tile.
+// A piece that's left of a cut tile. Its percentage is of the whole tile.
 pub data Remnant { percent: Percent, bounds: Bounds }
 
-pub type Fit = left_out | whole | cut(Remnant)
+pub type Fit = left_out | whole | cut(List<Remnant>)
 
 // A room's floor. The index is of its border.
 pub type Plan { region: Region, border: List<Stretch>, index: Index }
@@ -65,24 +66,49 @@ pub fn Plan.fit(self, corners: [Point]) -> Fit {
   if lost.is_empty() { return :whole }
   if kept.is_empty() { return :left_out }
 
-  real_kept = hairlines.bounds_without(kept, point => tile.has(point) and @region.has(point))
-  real_lost = hairlines.bounds_without(lost, point => tile.has(point) and not @region.has(point))
-  match (real_kept, real_lost) {
-    (some(bounds), some(_)) => :cut(Remnant { percent: percent_within(kept, corners), bounds })
-    (some(_), none) => :whole
-    (none, some(_)) => :left_out
-    (none, none) => if length_of(sides_on) > length_of(sides_off) { :whole } else { :left_out }
+  runs = Border.of(kept).runs(point => tile.has(point) and @region.has(point))
+  offcut = Border.of(lost)
+  if not offcut.has_real_part(point => @loses(tile, point)) {
+    is_on = not runs.is_empty() or length_of(sides_on) > length_of(sides_off)
+    return if is_on { :whole } else { :left_out }
   }
+
+  if runs.is_empty() { return :left_out }
+  real_cuts = offcut.beside_real_parts(lost[sides_off.size..], point => @loses(tile, point))
+  pieces = pieces_between(real_cuts, corners, runs)
+  if pieces.size > 1 { return :cut(pieces) }
+
+  // A lone piece has all the area that's left, even in hairlines.
+  double_area = kept.sum(edge => edge.from.minus(corners[0]).cross(edge.to.minus(corners[0])))
+  :cut([Remnant { percent: percent_of(corners, double_area), bounds: hairlines.bounds_of(runs) }])
+}
+
+fn Plan.loses(self, tile: Region, point: Point) -> Bool {
+  tile.has(point) and not @region.has(point)
+}
+
+// Divides a tile along its cuts, and wherever it's down to a hairline. A patch is a piece if it has
+// one of the runs, which are beside the real parts that are on the floor.
+fn pieces_between(cuts: [Edge], corners: [Point], runs: [Run]) -> List<Remnant> {
+  patches = Patches.of(corners, cuts + hairlines.seals_between(cuts + geometry.edges(corners)))
+  var by_patch = Map<Size, List<Run>>()
+  for run in runs {
+    // A center that's on a seal is in a neck, between the runs of the parts on each side.
+    if patches.at(run.center) is some(patch) { by_patch.get_or_insert(patch, []).push(run) }
+  }
+
+  by_patch.map((patch, own) => {
+    percent = percent_of(corners, patches.double_area(patch))
+    Remnant { percent, bounds: hairlines.bounds_of(own) }
+  })
 }
 
 fn rounded(stretches: [Stretch]) -> List<Edge> { stretches.map(stretch => stretch.rounded()) }
 
 fn length_of(edges: [Edge]) -> F64 { edges.sum(edge => edge.length()) }
 
-// How much of a tile's area is within a border.
-fn percent_within(border: [Edge], corners: [Point]) -> Percent {
-  double_area = border.sum(edge => edge.from.minus(corners[0]).cross(edge.to.minus(corners[0])))
-
+// How much of a tile an area is.
+fn percent_of(corners: [Point], double_area: i128) -> Percent {
   // Rounding the corners mustn't turn a half down, so this adds a nanometer all around the tile.
   // That can be more than was cut off.
   slack = 2 * geometry.whole(length_of(geometry.edges(corners)))

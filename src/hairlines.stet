@@ -15,6 +15,13 @@ const standoff = radius + 3.0
 // each edge stops the circle this far beyond its ends too, which is enough for a 30° corner.
 const overrun = F64(2 * lengths.tolerance)
 
+// Rounding can put the two sides of a hairline this much further apart, or cross them by as much.
+const rounding = 3.0
+const widest_hairline = F64(lengths.tolerance) + rounding
+
+// This has to span the mouth of the widest hairline, once its ends have been rounded again.
+const longest_seal = widest_hairline + 3.0
+
 // Where the circle is stopped, and how far the part that it's in goes on: into a corner, or to the
 // mouth of a hairline. Both are distances along the edge.
 data Stop { center: F64, reach: F64 }
@@ -22,28 +29,87 @@ data Stop { center: F64, reach: F64 }
 // The circle can't be anywhere from one of these to the other.
 data Obstacle { first: Stop, last: Stop }
 
-// The box around an area's real parts, or none if it's all hairlines. The area is on the inner side
-// of each edge of its border, and those come in any order.
-pub fn bounds_without(border: [Edge], is_inside: fn(Point) -> Bool) -> Bounds? {
-  nearby = Index.of(border.map(edge => edge.bounds()))
-  var ends = List<Point>()
-  for edge in border {
-    if edge.from == edge.to { continue }
-    track = Track.along(edge)
-    var obstacles = List<Obstacle>()
-    nearby.each_meeting(edge.bounds().widened(geometry.whole(standoff + radius + overrun)), i => {
-      if track.obstacle(border[i]) is some(obstacle) { obstacles.push(obstacle) }
-    })
+// A stretch of an edge that has a real part beside it, and the center of a circle in that part.
+pub data Run { stretch: Edge, center: Point }
 
-    for (from, to) in track.runs_between(obstacles) {
-      // Beside a very fine hairline, the circle is clear of the edges because it's beyond them.
-      if is_inside(track.point_at((from.center + to.center) / 2.0, standoff)) {
-        ends.extend([from, to].map(stop => track.end_at(stop.reach)))
-      }
+// The edges around an area, which is on the inner side of each. They come in any order.
+pub type Border { edges: List<Edge>, index: Index }
+
+pub fn Border.of(edges: [Edge]) -> Border {
+  real = edges.filter(edge => edge.from != edge.to)
+  Border { index: Index.of(real.map(edge => edge.bounds())), edges: real }
+}
+
+// There are none if the area is all hairlines.
+pub fn Border.runs(self, is_inside: fn(Point) -> Bool) -> List<Run> {
+  @edges.flat_map(edge => @runs_along(edge, is_inside))
+}
+
+pub fn Border.has_real_part(self, is_inside: fn(Point) -> Bool) -> Bool {
+  @edges.any(edge => not @runs_along(edge, is_inside).is_empty())
+}
+
+fn Border.runs_along(self, edge: Edge, is_inside: fn(Point) -> Bool) -> List<Run> {
+  track = Track.along(edge)
+  var obstacles = List<Obstacle>(), runs = List<Run>()
+  @each_near(edge.bounds(), standoff + radius + overrun, other => {
+    if track.obstacle(other) is some(obstacle) { obstacles.push(obstacle) }
+  })
+
+  for (from, to) in track.runs_between(obstacles) {
+    // Beside a very fine hairline, the circle is clear of the edges because it's beyond them.
+    center = track.point_at((from.center + to.center) / 2.0, standoff)
+    if is_inside(center) {
+      stretch = Edge { from: track.end_at(from.reach), to: track.end_at(to.reach) }
+      runs.push(Run { stretch, center })
     }
   }
 
-  if ends.is_empty() { none } else { Bounds.around(ends) }
+  runs
+}
+
+fn Border.each_near(self, bounds: Bounds, distance: F64, visit: fn(Edge)) {
+  @index.each_meeting(bounds.widened(geometry.whole(distance)), i => visit(@edges[i]))
+}
+
+// The box around the real parts that the runs are beside.
+pub fn bounds_of(runs: [Run]) -> Bounds {
+  Bounds.around(runs.flat_map(run => [run.stretch.from, run.stretch.to]))
+}
+
+// Of some of the border's edges, all but the stretches where two of them face each other across a
+// hairline. The tip of a real part that tapers is kept.
+pub fn Border.beside_real_parts(self, edges: [Edge], is_inside: fn(Point) -> Bool) -> List<Edge> {
+  chosen = Border.of(edges)
+  chosen.edges.flat_map(edge => {
+    track = Track.along(edge)
+    var faced = List<Obstacle>()
+    chosen.each_near(edge.bounds(), widest_hairline, other => {
+      if track.facing(other) is some(stretch) { faced.push(stretch) }
+    })
+
+    if faced.is_empty() { return [edge] }
+    open = track.runs_between(faced).map(((from, to)) => {
+      Edge { from: track.point_at(from.reach, 0.0), to: track.point_at(to.reach, 0.0) }
+    })
+
+    open + @runs_along(edge, is_inside).map(run => run.stretch)
+  })
+}
+
+// Short edges that close each opening that's no wider than a hairline. The narrowest place between
+// two edges is at an end of one.
+pub fn seals_between(edges: [Edge]) -> List<Edge> {
+  border = Border.of(edges)
+  var seals = List<Edge>()
+  for end in Set.of(edges.flat_map(edge => [edge.from, edge.to])) {
+    border.each_near(Bounds { low: end, high: end }, longest_seal, other => {
+      seal = Edge { from: end, to: Point.nearest_to(other.nearest_point(end.vector())) }
+      if seal.to != end and seal.length() <= longest_seal { seals.push(seal) }
+    })
+  }
+
+  seals
 }
 
 // The path of the circle's center along an edge.
@@ -72,12 +138,25 @@ fn Track.measure(self, point: Point) -> Vector {
 }
 
 fn Track.obstacle(self, edge: Edge) -> Obstacle? {
-  if edge.from == edge.to { return none }
   (from, to) = (@measure(edge.from), @measure(edge.to))
   (near, far) = if from.y <= to.y { (from, to) } else { (to, from) }
   rise = overrun * (far.y - near.y) / edge.length()
   if near.y - rise >= radius or far.y + rise <= -radius { return none }
   Obstacle { first: stop_against(near, far, -1.0), last: stop_against(near, far, 1.0) }
+}
+
+// The stretch of the track's edge that has this one just a hairline away, running the other way.
+fn Track.facing(self, edge: Edge) -> Obstacle? {
+  (left, right) = (@measure(edge.to), @measure(edge.from))
+  if left.x >= right.x { return none }
+  (least, most) = (-rounding - standoff, widest_hairline - standoff)
+  if max(left.y, right.y) < least or min(left.y, right.y) > most { return none }
+  [first, last] = [left, right].map(end => {
+    excess = end.y - end.y.clamp(least, most)
+    if excess == 0.0 { end.x } else { end.x - excess * (right.x - left.x) / (right.y - left.y) }
+  }) else panic("an edge has two ends")
+
+  Obstacle { first: Stop { center: first, reach: first }, last: Stop { center: last, reach: last } }
 }
 
 // Where the circle touches an edge from before it (side -1) or from after it (side 1).

@@ -5,10 +5,9 @@ fn outline(text: Str) -> List<Point> {
 }
 
 fn real_bounds(corners: [Point]) -> Bounds? {
-  bounds_without(
-    geometry.edges(corners),
-    at => geometry.signed_distance(corners, at.vector()) < 0.0,
-  )
+  border = Border.of(geometry.edges(corners))
+  runs = border.runs(at => geometry.signed_distance(corners, at.vector()) < 0.0)
+  if runs.is_empty() { none } else { bounds_of(runs) }
 }
 
 fn box_of(text: Str) -> Text {

@@ -9,18 +9,25 @@ const half_width = 3.0
 
 // The trapezoids go in bands from top to bottom, and from left to right in each. `labels` gives the
 // patch of each.
-pub type Patches { parts: List<Piece>, labels: List<Size>, areas: Map<Size, F64>, slack: F64 }
+pub type Patches {
+  parts: List<Piece>,
+  labels: List<Size>,
+  double_areas: Map<Size, i128>,
+  slack: i128,
+}
 
 // The corners run clockwise. The barriers may cross each other, and the outline.
 pub fn Patches.of(corners: [Point], barriers: [Edge]) -> Patches {
   holes = barriers.flat_map(barrier => geometry.edges(barrier.thickened(half_width).reversed()))
   parts = slicing.slice_within(geometry.edges(corners) + holes)
   labels = joined(parts).labels(parts.size)
-  var areas = Map<Size, F64>()
-  for i, part in parts { areas.get_or_insert(labels[i], 0.0) += area_of(part) }
+  var double_areas = Map<Size, i128>()
+  for i, part in parts {
+    double_areas.get_or_insert(labels[i], 0) += double_area_of(part)
+  }
 
-  slack = (half_width + 1.0) * barriers.sum(barrier => barrier.length())
-  Patches { parts, labels, areas, slack }
+  slack = barriers.sum(barrier => i128(geometry.whole(2.0 * (half_width + 1.0) * barrier.length())))
+  Patches { parts, labels, double_areas, slack }
 }
 
 // The label of the patch that a point is in, unless it's on a barrier or outside.
@@ -32,11 +39,11 @@ pub fn Patches.at(self, point: Point) -> Size? {
 }
 
 // This gives back all that the barriers' width could have taken, and so a little more.
-pub fn Patches.area(self, label: Size) -> F64 { @areas[label] + @slack }
+pub fn Patches.double_area(self, label: Size) -> i128 { @double_areas[label] + @slack }
 
-fn area_of(part: Piece) -> F64 {
-  widths = [part.top, part.bottom].sum(y => F64(part.right.at(y) - part.left.at(y)))
-  widths / F64(columns_per_unit) / 2.0 * F64(part.bottom - part.top)
+fn double_area_of(part: Piece) -> i128 {
+  widths = [part.top, part.bottom].sum(y => part.right.at(y) - part.left.at(y))
+  (widths.floor_div(columns_per_unit) + 1) * (part.bottom - part.top)
 }
 
 // Joins each trapezoid to those that it stands on. `upper` trails one band behind `lower`.

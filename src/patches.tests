@@ -37,7 +37,8 @@ test "cells are in one patch if there's a way between them" (is_shut: [Bool; 12]
   for cell, label in labels {
     reached = graph.reachable([cell], from => ways.filter(way => way.0 == from).map(way => way.1))
     for other in 0..9 { expect (labels[other] == label) == reached.has(other) }
-    expect (patches.area(label) / F64(millimeter).powi(2) - 4.0 * F64(reached.size)).abs() < 0.001
+    area = F64(patches.double_area(label)) / 2.0 / F64(millimeter).powi(2)
+    expect (area - 4.0 * F64(reached.size)).abs() < 0.001
   }
 
   expect patches.at(point(7, 3, degrees)) is none and patches.at(point(3, -1, degrees)) is none
