@@ -2,7 +2,7 @@
 import ./geometry { Bounds, Edge, Point }
 import ./hairlines { Border, Run }
 import ./index { Index }
-import ./patches { Patches }
+import ./patches
 import ./region { Region, Stretch }
 import ./room { Room }
 
@@ -90,16 +90,10 @@ fn Plan.loses(self, tile: Region, point: Point) -> Bool {
 // Divides a tile along its cuts, and wherever it's down to a hairline. A patch is a piece if it has
 // one of the runs, which are beside the real parts that are on the floor.
 fn pieces_between(cuts: [Edge], corners: [Point], runs: [Run]) -> List<Remnant> {
-  patches = Patches.of(corners, cuts + hairlines.seals_between(cuts + geometry.edges(corners)))
-  var by_patch = Map<Size, List<Run>>()
-  for run in runs {
-    // A center that's on a seal is in a neck, between the runs of the parts on each side.
-    if patches.at(run.center) is some(patch) { by_patch.get_or_insert(patch, []).push(run) }
-  }
-
-  by_patch.map((patch, own) => {
-    percent = percent_of(corners, patches.double_area(patch))
-    Remnant { percent, bounds: hairlines.bounds_of(own) }
+  seals = hairlines.seals_between(cuts + geometry.edges(corners))
+  patches.around(runs.map(run => run.center), corners, cuts + seals).map(patch => Remnant {
+    percent: percent_of(corners, patch.double_area),
+    bounds: hairlines.bounds_of(patch.points.map(i => runs[i])),
   })
 }
 

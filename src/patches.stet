@@ -7,64 +7,73 @@ import ./slicing { columns_per_unit }
 
 const half_width = 3.0
 
-// The trapezoids go in bands from top to bottom, and from left to right in each. `labels` gives the
-// patch of each.
-pub type Patches {
-  parts: List<Piece>,
-  labels: List<Size>,
-  double_areas: Map<Size, i128>,
-  slack: i128,
-}
+// The area has all that the barriers' width could have taken given back, and so a little more. The
+// points that are in the patch are given by their positions.
+pub data Patch { double_area: i128, points: List<Size> = [] }
 
-// The corners run clockwise. The barriers may cross each other, and the outline.
-pub fn Patches.of(corners: [Point], barriers: [Edge]) -> Patches {
+// The patches that have any of the points. A point on a barrier isn't in one. The corners run
+// clockwise, and the barriers may cross each other and the outline.
+pub fn around(points: [Point], corners: [Point], barriers: [Edge]) -> List<Patch> {
   holes = barriers.flat_map(barrier => geometry.edges(barrier.thickened(half_width).reversed()))
-  parts = slicing.slice_within(geometry.edges(corners) + holes)
-  labels = joined(parts).labels(parts.size)
-  var double_areas = Map<Size, i128>()
-  for i, part in parts {
-    double_areas.get_or_insert(labels[i], 0) += double_area_of(part)
+  var waiting = List.filled_by(points.size, i => i).sorted_by(i => -points[i].y)
+  var sweep = Sweep {}, found = List<(Size, Size)>()
+  slicing.each_band(geometry.edges(corners) + holes, (bottom, band) => {
+    sweep.advance(band)
+    while waiting.last() is some(i) and points[i].y < bottom {
+      if sweep.label_at(points[i]) is some(label) { found.push((i, label)) }
+      waiting.truncate(waiting.size - 1)
+    }
+  })
+
+  slack = geometry.whole(2.0 * (half_width + 1.0) * barriers.sum(barrier => barrier.length()))
+  var patches = Map<Size, Patch>()
+  for (i, label) in found {
+    patches.get_or_insert(sweep.joined.find(label), Patch { double_area: slack }).points.push(i)
   }
 
-  slack = barriers.sum(barrier => i128(geometry.whole(2.0 * (half_width + 1.0) * barrier.length())))
-  Patches { parts, labels, double_areas, slack }
-}
-
-// The label of the patch that a point is in, unless it's on a barrier or outside.
-pub fn Patches.at(self, point: Point) -> Size? {
-  (x, y) = (columns_per_unit * point.x, point.y)
-  i = @parts.partition_point(part => part.bottom <= y or part.top <= y and part.right.at(y) <= x)
-  part = try @parts.get(i)
-  if part.top <= y and part.left.at(y) <= x { @labels[i] } else { none }
-}
-
-// This gives back all that the barriers' width could have taken, and so a little more.
-pub fn Patches.double_area(self, label: Size) -> i128 { @double_areas[label] + @slack }
-
-fn double_area_of(part: Piece) -> i128 {
-  widths = [part.top, part.bottom].sum(y => part.right.at(y) - part.left.at(y))
-  (widths.floor_div(columns_per_unit) + 1) * (part.bottom - part.top)
-}
-
-// Joins each trapezoid to those that it stands on. `upper` trails one band behind `lower`.
-fn joined(parts: [Piece]) -> UnionFind {
-  var sets = UnionFind(), upper = 0, lower = 0
-  while lower < parts.size {
-    (above, below) = (parts[upper], parts[lower])
-    if above.bottom < below.top {
-      upper += 1
-    } else if above.bottom > below.top {
-      lower += 1
-    } else {
-      (last, first) = (above.bottom - 1, below.top)
-      (upper_end, lower_end) = (above.right.at(last), below.right.at(first))
-      if max(above.left.at(last), below.left.at(first)) < min(upper_end, lower_end) {
-        _ = sets.union(upper, lower)
-      }
-
-      if upper_end < lower_end { upper += 1 } else { lower += 1 }
+  for label, double_area in sweep.double_areas {
+    if edit patches.get(sweep.joined.find(label)) is some(patch) {
+      patch.double_area += double_area
     }
   }
 
-  sets
+  patches.values()
+}
+
+// A trapezoid takes the label of one that it stands on, or else a new one.
+data Part { piece: Piece, label: Size }
+
+// Only the latest band is kept. Labels are joined once they turn out to be of one patch.
+type Sweep { band: List<Part> = [], double_areas: List<i128> = [], joined: UnionFind = UnionFind() }
+
+fn Sweep.advance(edit self, pieces: [Piece]) {
+  var band = List<Part>(), first = 0
+  for piece in pieces {
+    (row, left, right) = (piece.top - 1, piece.left.at(piece.top), piece.right.at(piece.top))
+    while first < @band.size and @band[first].piece.right.at(row) <= left { first += 1 }
+
+    var label = @double_areas.size
+    for above in @band[first..] {
+      if above.piece.left.at(row) >= right { break }
+      if label == @double_areas.size { label = above.label }
+      _ = @joined.union(label, above.label)
+    }
+
+    if label == @double_areas.size { @double_areas.push(0) }
+    @double_areas[label] += double_area_of(piece)
+    band.push(Part { piece, label })
+  }
+
+  @band = band
+}
+
+fn Sweep.label_at(self, point: Point) -> Size? {
+  (x, y) = (columns_per_unit * point.x, point.y)
+  part = try @band.get(@band.partition_point(part => part.piece.right.at(y) <= x))
+  if part.piece.top <= y and part.piece.left.at(y) <= x { part.label } else { none }
+}
+
+fn double_area_of(piece: Piece) -> i128 {
+  widths = [piece.top, piece.bottom].sum(y => piece.right.at(y) - piece.left.at(y))
+  (widths.floor_div(columns_per_unit) + 1) * (piece.bottom - piece.top)
 }

@@ -29,18 +29,18 @@ test "cells are in one patch if there's a way between them" (is_shut: [Bool; 12]
   }
 
   square = Bounds { low: geometry.origin, high: point(6, 6, 0) }.corners()
-  patches = Patches.of(square.map(corner => corner.turned(F64(degrees))), barriers)
-  labels = List.filled_by(9, cell => {
-    patches.at(point(cell % 3 * 2 + 1, cell / 3 * 2 + 1, degrees)) else panic("it's inside")
-  })
+  middles = List.filled_by(9, cell => point(cell % 3 * 2 + 1, cell / 3 * 2 + 1, degrees))
+  strays = barriers.map(barrier => barrier.from) + [point(7, 3, degrees), point(3, -1, degrees)]
+  patches = around(middles + strays, square.map(corner => corner.turned(F64(degrees))), barriers)
 
-  for cell, label in labels {
-    reached = graph.reachable([cell], from => ways.filter(way => way.0 == from).map(way => way.1))
-    for other in 0..9 { expect (labels[other] == label) == reached.has(other) }
-    area = F64(patches.double_area(label)) / 2.0 / F64(millimeter).powi(2)
+  expect patches.flat_map(patch => patch.points).sorted() == List.filled_by(9, cell => cell)
+  for patch in patches {
+    reached = graph.reachable(
+      [Int(patch.points[0])],
+      from => ways.filter(way => way.0 == from).map(way => way.1),
+    )
+    expect patch.points.size == reached.size and patch.points.all(cell => reached.has(cell))
+    area = F64(patch.double_area) / 2.0 / F64(millimeter).powi(2)
     expect (area - 4.0 * F64(reached.size)).abs() < 0.001
   }
-
-  expect patches.at(point(7, 3, degrees)) is none and patches.at(point(3, -1, degrees)) is none
-  expect barriers.all(barrier => patches.at(barrier.from) is none)
 }

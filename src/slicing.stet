@@ -12,20 +12,27 @@ type Border { side: Side, bottom: Int, winding: Int }
 
 // Returns pieces that cover, once, every spot that the outline goes clockwise around. The outline
 // may cross itself, as a grown tile's does.
-pub fn slice(polygon: [Point]) -> List<Piece> { slice_within(geometry.edges(polygon)) }
+pub fn slice(polygon: [Point]) -> List<Piece> {
+  var pieces = List<Piece>()
+  each_band(geometry.edges(polygon), (_, band) => pieces.extend(band))
+  pieces
+}
 
-// The same for the edges of several outlines, where one that runs counterclockwise takes away.
-pub fn slice_within(edges: [Edge]) -> List<Piece> {
+// The same for the edges of several outlines, where one that runs counterclockwise takes away. This
+// visits each band of rows from the top, with its bottom and its pieces from left to right.
+pub fn each_band(edges: [Edge], visit: fn(Int, [Piece])) {
   var waiting = edges.filter_map(border_of).sorted_by(border => -border.side.y)
-  var active = List<Border>(), pieces = List<Piece>()
-  var top = waiting.last()?.side.y else return []
+  var active = List<Border>(), band = List<Piece>()
+  var top = waiting.last()?.side.y else return
   loop {
     active.retain(border => border.bottom > top)
     while waiting.last()?.side.y == top { active.push(waiting.remove(waiting.size - 1)) }
     active.sort_by(border => (border.side.at(top), border.side.slope))
 
-    bottom = next_change(top, active, waiting) else return pieces
-    add_band(edit pieces, top, bottom, active)
+    bottom = next_change(top, active, waiting) else return
+    band.clear()
+    add_band(edit band, top, bottom, active)
+    visit(bottom, band)
     top = bottom
   }
 }
