@@ -62,7 +62,8 @@ pub fn Plan.fit(self, corners: [Point]) -> Fit {
   sides_on = sides.flat_map(side => rounded(side.inside))
   sides_off = sides.flat_map(side => rounded(side.outside))
 
-  (kept, lost) = (sides_on + cuts, sides_off + cuts.map(cut => cut.reversed()))
+  cuts_off = cuts.map(cut => cut.reversed())
+  (kept, lost) = (sides_on + cuts, sides_off + cuts_off)
   if lost.is_empty() { return :whole }
   if kept.is_empty() { return :left_out }
 
@@ -74,9 +75,13 @@ pub fn Plan.fit(self, corners: [Point]) -> Fit {
   }
 
   if runs.is_empty() { return :left_out }
-  real_cuts = offcut.beside_real_parts(lost[sides_off.size..], point => @loses(tile, point))
-  pieces = pieces_between(real_cuts, corners, runs)
-  if pieces.size > 1 { return :cut(pieces) }
+
+  // Most tiles are convex and have one straight cut, which can't split them.
+  if cuts.size > 1 or not geometry.is_convex(corners) {
+    real_cuts = offcut.beside_real_parts(cuts_off, point => @loses(tile, point))
+    pieces = pieces_between(real_cuts, corners, runs)
+    if pieces.size > 1 { return :cut(pieces) }
+  }
 
   // A lone piece has all the area that's left, even in hairlines.
   double_area = kept.sum(edge => edge.from.minus(corners[0]).cross(edge.to.minus(corners[0])))

@@ -138,6 +138,12 @@ pub fn clockwise(polygon: [Point]) -> List<Point> {
   if double_area(polygon) < 0 { polygon.reversed() } else { copy polygon }
 }
 
+// Whether a clockwise outline has no inside corner.
+pub fn is_convex(polygon: [Point]) -> Bool {
+  sides = edges(polygon)
+  every i in 0..sides.size { sides[i].side_of(sides[(i + 1) % sides.size].to) >= 0 }
+}
+
 // Finds two edges that meet anywhere but at the corner that joins them.
 pub fn self_contact(polygon: [Point]) -> (Edge, Edge)? {
   sides = edges(polygon)

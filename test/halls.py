@@ -51,3 +51,13 @@ assert check_room(walls + fixtures) == (833 * 833 - 9 * len(posts), 2 * 833 + 1 
 # The space between two areas costs nothing, and the pattern is still in line at the far one.
 far = "walls 960000,960000 960238,960000 960238,960238 960000,960238\n"
 assert check_room("walls 0,0 238,0 238,238 0,238\n" + far) == (200, 0)
+
+# Partitions leave a 2 mm strip of each tile that they cross, beside a piece that's no sliver.
+lines = range(2, 19992, 480)
+partitions = "".join(f"fixture {x},-1 {x + 8},-1 {x + 8},19992 {x},19992\n" for x in lines)
+room = "walls 0,0 19990,0 19990,19990 0,19990\n" + partitions
+command = [os.environ["PROGRAM"], "mosaic", "--room", "-", "--count"]
+report = subprocess.run(command, input=room, capture_output=True, text=True, check=True, timeout=SECONDS).stdout
+assert report.splitlines()[2:] == [
+    f"sliver: s #008080, 9% left, from {x - 2},{y} to {x},{y + 22}" for y in range(0, 19990, 24) for x in lines
+]
