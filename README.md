@@ -135,7 +135,8 @@ the floor, and a thin dark line for the walls and fixtures. `--count` gives this
 
 A 20 m square hall of 22 mm mosaic is drawn in a second or two, or in about five as 10,000 areas. The
 time to count goes by the number of cut tiles, and by how many walls are in line with each. A star of
-500 long spikes in that hall takes over two minutes, and 200 long diagonal areas take about five.
+500 long spikes in that hall takes over two minutes, and 200 long diagonal areas take about five. One
+tile with 10,000 fixtures in it takes about three seconds.
 
 ## A job with several areas
 
@@ -150,9 +151,9 @@ runs in line through them, and every fixture applies to all of them. This is exa
     fixture 2000,600 2800,600 2800,1200 2000,1200
     start 85,100
 
-The drawing frames the areas together. It outlines each, and leaves the space between them blank.
-With two or more, the count covers them all, and has a line for each, numbered in the order of the
-`walls` lines. Their slivers make one list.
+The drawing frames the areas together. It outlines each, and leaves the space between them untiled.
+A fixture is outlined even between areas. With two or more, the count covers them all, and has a line
+for each, numbered in the order of the `walls` lines. Their slivers make one list.
 
     $ tmp/tiles examples/octagons.tiles --room examples/flat.room --count --sliver 0
     octagon #f3ecdc: 171 whole, 91 cut
