@@ -1,33 +1,26 @@
 # Notes
 
-## Open questions
-- **Does a cut that tapers to under 0.01 mm still split a tile?** Parts that meet only at a corner are
-  separate, but a hairline doesn't split a piece, and the tip of a sharp wedge is both. A cut counts
-  right to its tip, as a part that's left does, so it splits. Two areas whose shared wall opens from 0
-  to 0.02 mm along one straight side of each therefore leave two pieces, and may list a sliver.
-
 ## Rules that must always hold
-1. A pattern that passes has no bare floor: every spot is under a tile or a joint.
-2. In a pattern that passes, no tile lies on another or crowds its joint, counting the copies.
-3. A gap and an overlap never cancel out, whatever their areas.
-4. A hole wider than the joint is never taken for grout, even among sharp points. The exceptions are
-   a pool of up to 2.7 joints, only where joints meet, and the miters in README.md's limits.
-5. A floor that fits is accepted, however its motif and repeat vectors are written. The exceptions
+1. In a pattern that passes, the tiles and joints cover the floor exactly once, counting the copies.
+   No floor is bare, and no tile lies on another or crowds its joint. A gap and an overlap never
+   cancel out, whatever their areas.
+2. A hole or a channel that's wider than the joint is never taken for grout, even among sharp points
+   or along a row of teeth. The exceptions are a pool of up to 2.7 joints, only where joints meet, and
+   the miters in README.md's limits. Neither of those applies to a row of teeth.
+3. A floor that fits is accepted, however its motif and repeat vectors are written. The exceptions
    are teeth that would need their miters, and the corners in README.md's limits.
-6. Every rejection names the line or the tiles at fault.
-7. Only a pattern that passes is drawn, and the drawing shows every tile in the patch.
-8. A row of teeth never lets a channel that's wider than the joint pass as grout.
-9. A gap's message names bare floor, and the tile that's nearest to it. The gap is never reported as
-   less than half as wide as it is, or as wider than it is at that place.
-10. Every tile on a room's floor is counted exactly once, as whole or cut, however the motif and
-    repeat vectors are written, and however many areas it reaches into.
-11. A room's drawing shows just the tiles that are counted.
-12. A room never changes the verdict on a pattern, and nothing is counted or drawn unless both pass.
-13. The pattern runs in line through all of a room's areas, from the one start.
-14. A room with one `walls` line gets the answers that it did before there were areas, with no area
-    line. With more, every area has a line, and those add up to the total.
-15. Which line endings a file uses never changes an answer, or the number of a line in a message.
-16. Every piece under the limit is listed exactly once, whatever else is left of its tile.
+4. Every rejection names the line or the tiles at fault. A gap's message names bare floor, and the
+   tile that's nearest to it. The gap is never reported as less than half as wide as it is, or as
+   wider than it is at that place.
+5. Nothing is drawn or counted unless the pattern passes, and so does any room. A room never changes
+   the verdict on a pattern.
+6. A drawing shows every tile in its patch. A room's drawing shows just the tiles that are counted.
+7. Every tile on a room's floor is counted exactly once, as whole or cut, however the motif and
+   repeat vectors are written, and however many areas it reaches into. If there are several areas,
+   each has a line, and those add up to the total. A lone area has no line.
+8. The pattern runs in line through all of a room's areas, from the one start.
+9. Every piece under the limit is listed exactly once, whatever else is left of its tile.
+10. Which line endings a file uses never changes an answer, or the number of a line in a message.
 
 ## Other rules that a user would notice
 - A notch in a tile that's narrower than the joint is filled with grout. But if it flares, as a
@@ -57,6 +50,9 @@
 - A room that can't be read exits with 2, even if the pattern would be rejected.
 - A part of a tile is as wide as the widest circle that fits in it, as a gap is. But a hairline is
   still one where it forks, or turns a corner of 30° or more, though a wider circle fits there.
+- A cut counts right to its tip, even where it tapers to under 0.01 mm, so a wedge's tip separates two
+  pieces. Two areas whose shared wall opens from 0 to 0.02 mm along one straight side of each
+  therefore leave two pieces, and may list a sliver.
 - A sliver's box leaves out the parts up to 0.01 mm wide, even those that are joined to the rest. It
   does include the tip of a wider part that tapers, and may include a stub under 0.02 mm long.
 - If a tile is left in one piece, its percentage is of all the area that's left, even in hairlines. If

@@ -17,7 +17,7 @@ pub type Floor { pub readonly pattern: Pattern, pub readonly cell: Cell }
   claim @cell.repeats_as(@pattern.repeat.first, @pattern.repeat.second)
   claim fits(@pattern, @cell)
 
-// Rules 1 to 4 of NOTES.md, for the pieces that the grown tiles are cut into. No tile crowds
+// Rules 1 and 2 of NOTES.md, for the pieces that the grown tiles are cut into. No tile crowds
 // another, no floor is bare, and if a corner is sharp enough to make too wide a pool, there's none.
 spec fn fits(pattern: Pattern, cell: Cell) -> Bool {
   is_free_of(:overlap, cell.pieces_of(clearances(pattern)))
