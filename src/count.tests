@@ -285,6 +285,18 @@ test "a tile is counted once, in the first area that has a part of it" {
     """
 }
 
+test "among three areas, a tile passes over one that has only a hairline of it" {
+  flat = strip("0", "103.005") + strip("103.005", "250") + strip("250", "409")
+
+  expect counted(squares, flat) == """
+    square #ffffff: 4 whole, 0 cut
+    area 1: 1 whole, 0 cut
+    area 2: 2 whole, 0 cut
+    area 3: 1 whole, 0 cut
+    total: 4 whole, 0 cut
+    """
+}
+
 test "a tile isn't counted in an area where a fixture covers it" {
   flat = strip("0", "40") + strip("50", "100") + "fixture -9,-9 45,-9 45,109 -9,109"
   expect counted(squares, flat).contains("area 1: 0 whole, 0 cut\narea 2: 0 whole, 1 cut\n")
@@ -358,6 +370,41 @@ test "a corner or a hairline doesn't join two pieces, and a hairline doesn't spl
     total: 0 whole, 3 cut
     sliver: square #ffffff, 9% left, from 0,0 to 30,30
     sliver: square #ffffff, 10% left, from 103,0 to 113,100
+    """
+}
+
+test "a cut counts right to its tip, so a wedge's tip separates two pieces" {
+  hall = """
+    walls 0,0 203,0 203,100 0,100
+    fixture 20,0 30,100 10,100 // its tip reaches the tile's side
+    fixture 123,1 133,100 113,100 // its tip stops 1 mm short
+    """
+
+  expect counted(squares, hall, 100) == """
+    square #ffffff: 0 whole, 2 cut
+    total: 0 whole, 2 cut
+    sliver: square #ffffff, 15% left, from 0,0 to 20,100
+    sliver: square #ffffff, 75% left, from 20,0 to 100,100
+    sliver: square #ffffff, 90% left, from 103,0 to 203,100
+    """
+}
+
+test "one straight wall leaves a sliver of each leg of an arch" {
+  tiles = """
+    joint 0
+    repeat 100,0 0,100
+    shape arch 0,0 100,0 100,100 60,100 60,50 20,50 20,100 0,100
+    shape door 20,50 60,50 60,100 20,100
+    tile arch at 0,0 color tan
+    tile door at 0,0 color navy
+    """
+
+  expect counted(tiles, "walls 0,70 100,70 100,200 0,200") == """
+    arch #d2b48c: 1 whole, 1 cut
+    door #000080: 1 whole, 1 cut
+    total: 2 whole, 2 cut
+    sliver: arch #d2b48c, 8% left, from 0,70 to 20,100
+    sliver: arch #d2b48c, 15% left, from 60,70 to 100,100
     """
 }
 

@@ -149,6 +149,31 @@ test "areas are framed together, with their tiles in line and nothing between th
     """
 }
 
+test "a fixture is outlined even between areas" {
+  tiles = "joint 3\nrepeat 103,0 0,103\nshape s 0,0 100,0 100,100 0,100\ntile s at 0,0 color white"
+  flat = """
+    walls 0,0 150,0 150,100 0,100
+    walls 515,0 600,0 600,100 515,100
+    fixture 140,40 520,40 520,60 140,60
+    """
+
+  expect room_picture(tiles, flat) == """
+    <svg xmlns="http://www.w3.org/2000/svg" width="900" height="150" viewBox="0 0 600 100">
+    <mask id="floor" maskUnits="userSpaceOnUse" x="0" y="0" width="600" height="100">
+    <path d="M 0,0 L 150,0 L 150,100 L 0,100 Z M 515,0 L 600,0 L 600,100 L 515,100 Z" fill="white"/>
+    <path d="M 140,40 L 520,40 L 520,60 L 140,60 Z" fill="black"/>
+    </mask>
+    <g mask="url(#floor)">
+    <rect x="0" y="0" width="600" height="100" fill="#c8c2b6"/>
+    <polygon points="0,0 100,0 100,100 0,100" fill="#ffffff"/>
+    <polygon points="103,0 203,0 203,100 103,100" fill="#ffffff"/>
+    <polygon points="515,0 615,0 615,100 515,100" fill="#ffffff"/>
+    </g>
+    <path d="M 0,0 L 150,0 L 150,100 L 0,100 Z M 515,0 L 600,0 L 600,100 L 515,100 Z M 140,40 L 520,40 L 520,60 L 140,60 Z" fill="none" stroke="#222222" stroke-width="1"/>
+    </svg>
+    """
+}
+
 test "a room's tiles are drawn where the start puts them" {
   expect room_picture(squares, "walls 0,0 50,0 0,50\nstart 60,-10 turn 90")
     .contains(`<polygon points="60,-10 60,88 -38,88 -38,-10" fill="#008080"/>`)

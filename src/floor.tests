@@ -37,6 +37,11 @@ test "a joint that's too narrow is an overlap" {
     and only.contains(": square (line 4) and square (line 4, shifted by {fault}")
 }
 
+test "two tiles of the motif that crowd their joint are both named" {
+  expect complaints(grid("3", "206,0 0,103") + "; tile square at 102,0 color navy")[0]
+    .contains("square (line 4) and square (line 5) are only 2 mm apart, but the joint is 3 mm")
+}
+
 test "a gap and an overlap of equal area are both reported" {
   found = complaints(grid("0", "200,0 0,100") + "; tile square at 90,0 color blue")
   expect found.size == 2
@@ -186,7 +191,13 @@ test "more points leave a hole, though their miters fill it" {
   expect flaws(fan(each(3, 9))) == "hole"
 }
 
-expect complaints(fan(3))[0].count("(line ") == 12
+test "a hole's message gives the widest pool, and every tile around it" {
+  found = complaints(fan(3))[0]
+  expect found.contains(
+    "joints may meet in a pool about 5.4 mm across, but a wider one lies between"
+  )
+  expect found.count("(line ") == 12
+}
 
 // Where a ray from the center leaves a 200 mm square.
 fn on_square(degrees: F64) -> Vector {

@@ -38,6 +38,30 @@ test "a pattern that fits is drawn" with scenarios {
   })
 }
 
+test "a patch has the grout's color, and the tiles that reach in from its left" with scenarios {
+  bricks = """
+    joint 2
+    grout #333
+    repeat 42,0 21,22
+    shape brick 0,0 40,0 40,20 0,20
+    tile brick at 0,0 color tan
+    """
+  stdout = """
+    <svg xmlns="http://www.w3.org/2000/svg" width="900" height="540" viewBox="0 0 50 30">
+    <rect width="50" height="30" fill="#333333"/>
+    <polygon points="42,0 82,0 82,20 42,20" fill="#d2b48c"/>
+    <polygon points="0,0 40,0 40,20 0,20" fill="#d2b48c"/>
+    <polygon points="21,22 61,22 61,42 21,42" fill="#d2b48c"/>
+    <polygon points="-21,22 19,22 19,42 -21,42" fill="#d2b48c"/>
+    </svg>
+
+    """
+
+  with_tool(() => {
+    expect run_command("- --width 50 --height 30", input: bricks) == CommandResult { stdout }
+  })
+}
+
 test "a rejected pattern leaves the last drawing alone" with scenarios {
   with_tool(() => {
     write_file("out", picture)
@@ -50,7 +74,9 @@ test "a drawing that can't be made is reported" with scenarios {
   with_tool(() => {
     expect run_command("good -o ./good").exit_code == 2
     expect read_file("good") == squares
-    expect run_command("good -o missing/out").exit_code == 3
+    unsaved = run_command("good -o missing/out")
+    expect unsaved.exit_code == 3 and unsaved.stdout == ""
+    expect unsaved.stderr.contains("can't write the drawing")
     expect run_command("good --width 0").exit_code == 2
     expect run_command("good --height 1000001").exit_code == 2
   })
