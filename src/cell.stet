@@ -1,5 +1,5 @@
 // The repeating cell, and how the floor folds into it.
-import ./coverage { Piece }
+import ./coverage { Trapezoid }
 import ./folding { columns, grid, rows }
 import ./geometry { Bounds, Point }
 import ./lengths
@@ -206,17 +206,17 @@ pub fn Cell.widest_lane(self, outlines: [List<Point>]) -> Lane {
 
 // Finds a flaw in the floor that's made of all copies of the outlines.
 pub fn Cell.find(self, flaw: coverage.Flaw, outlines: [List<Point>]) -> Point? {
-  claim (result is none) == folding.is_free_of(flaw, @pieces_of(outlines))
+  claim (result is none) == folding.is_free_of(flaw, @trapezoids_of(outlines))
 
-  parts = folding.fold(@pieces_of(outlines))
+  parts = folding.fold(@trapezoids_of(outlines))
   spot = try coverage.find(flaw, parts, grid)
   across = @short.vector().scale(F64(spot.x) / F64(columns))
   down = @long.vector().scale(F64(spot.y) / F64(rows))
   Point.nearest_to(across + down)
 }
 
-// Cuts one copy of each outline into pieces, which are measured in the grid's rows and columns.
-pub fn Cell.pieces_of(self, outlines: [List<Point>]) -> List<Piece> {
+// Cuts one copy of each outline into trapezoids, which are measured in the grid's rows and columns.
+pub fn Cell.trapezoids_of(self, outlines: [List<Point>]) -> List<Trapezoid> {
   outlines.flat_map(outline => {
     home = @home_of(outline[0])
     slicing.slice(outline.map(corner => @measure(corner.minus(home), rows)))

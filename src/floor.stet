@@ -17,12 +17,13 @@ pub type Floor { pub readonly pattern: Pattern, pub readonly cell: Cell }
   claim @cell.repeats_as(@pattern.repeat.first, @pattern.repeat.second)
   claim fits(@pattern, @cell)
 
-// Rules 1 and 2 of NOTES.md, for the pieces that the grown tiles are cut into. No tile crowds
+// Rules 1 and 2 of NOTES.md, for the trapezoids that the grown tiles are cut into. No tile crowds
 // another, no floor is bare, and if a corner is sharp enough to make too wide a pool, there's none.
 spec fn fits(pattern: Pattern, cell: Cell) -> Bool {
-  is_free_of(:overlap, cell.pieces_of(clearances(pattern)))
-    and is_free_of(:gap, cell.pieces_of(grouted(pattern, miters.stops(pattern, cell))))
-    and (not has_sharp_corner(pattern) or is_free_of(:gap, cell.pieces_of(surroundings(pattern))))
+  is_free_of(:overlap, cell.trapezoids_of(clearances(pattern)))
+    and is_free_of(:gap, cell.trapezoids_of(grouted(pattern, miters.stops(pattern, cell))))
+    and (not has_sharp_corner(pattern)
+      or is_free_of(:gap, cell.trapezoids_of(surroundings(pattern))))
 }
 
 spec fn has_usable_sizes(pattern: Pattern, cell: Cell) -> Bool {

@@ -37,11 +37,12 @@ test "a corner is sharp as soon as a ring of them would make too wide a pool" {
 type Radius = Int where 1 <= it <= 12
 
 fn covers(outline: [Point], spots: [Point]) -> List<Bool> {
-  pieces = slicing.slice(outline)
+  trapezoids = slicing.slice(outline)
   spots.map(spot => {
     x = slicing.columns_per_unit * spot.x
-    pieces.any(piece => {
-      piece.top <= spot.y < piece.bottom and piece.left.at(spot.y) <= x < piece.right.at(spot.y)
+    trapezoids.any(trapezoid => {
+      trapezoid.top <= spot.y < trapezoid.bottom
+        and trapezoid.left.at(spot.y) <= x < trapezoid.right.at(spot.y)
     })
   })
 }

@@ -1,7 +1,7 @@
 // Divides a polygon along some barriers, into the patches that are still joined up. Each barrier is
 // given a few nanometers of width, so that it closes against whatever it was rounded away from.
 import graph { UnionFind }
-import ./coverage { Piece }
+import ./coverage { Trapezoid }
 import ./geometry { Edge, Point }
 import ./slicing { columns_per_unit }
 
@@ -41,27 +41,28 @@ pub fn around(points: [Point], corners: [Point], barriers: [Edge]) -> List<Patch
 }
 
 // A trapezoid takes the label of one that it stands on, or else a new one.
-data Part { piece: Piece, label: Size }
+data Part { trapezoid: Trapezoid, label: Size }
 
 // Only the latest band is kept. Labels are joined once they turn out to be of one patch.
 type Sweep { band: List<Part> = [], double_areas: List<i128> = [], joined: UnionFind = UnionFind() }
 
-fn Sweep.advance(edit self, pieces: [Piece]) {
+fn Sweep.advance(edit self, trapezoids: [Trapezoid]) {
   var band = List<Part>(), first = 0
-  for piece in pieces {
-    (row, left, right) = (piece.top - 1, piece.left.at(piece.top), piece.right.at(piece.top))
-    while first < @band.size and @band[first].piece.right.at(row) <= left { first += 1 }
+  for trapezoid in trapezoids {
+    (row, left, right) =
+      (trapezoid.top - 1, trapezoid.left.at(trapezoid.top), trapezoid.right.at(trapezoid.top))
+    while first < @band.size and @band[first].trapezoid.right.at(row) <= left { first += 1 }
 
     var label = @double_areas.size
     for above in @band[first..] {
-      if above.piece.left.at(row) >= right { break }
+      if above.trapezoid.left.at(row) >= right { break }
       if label == @double_areas.size { label = above.label }
       _ = @joined.union(label, above.label)
     }
 
     if label == @double_areas.size { @double_areas.push(0) }
-    @double_areas[label] += double_area_of(piece)
-    band.push(Part { piece, label })
+    @double_areas[label] += double_area_of(trapezoid)
+    band.push(Part { trapezoid, label })
   }
 
   @band = band
@@ -69,11 +70,11 @@ fn Sweep.advance(edit self, pieces: [Piece]) {
 
 fn Sweep.label_at(self, point: Point) -> Size? {
   (x, y) = (columns_per_unit * point.x, point.y)
-  part = try @band.get(@band.partition_point(part => part.piece.right.at(y) <= x))
-  if part.piece.top <= y and part.piece.left.at(y) <= x { part.label } else { none }
+  part = try @band.get(@band.partition_point(part => part.trapezoid.right.at(y) <= x))
+  if part.trapezoid.top <= y and part.trapezoid.left.at(y) <= x { part.label } else { none }
 }
 
-fn double_area_of(piece: Piece) -> i128 {
-  widths = [piece.top, piece.bottom].sum(y => piece.right.at(y) - piece.left.at(y))
-  (widths.floor_div(columns_per_unit) + 1) * (piece.bottom - piece.top)
+fn double_area_of(trapezoid: Trapezoid) -> i128 {
+  widths = [trapezoid.top, trapezoid.bottom].sum(y => trapezoid.right.at(y) - trapezoid.left.at(y))
+  (widths.floor_div(columns_per_unit) + 1) * (trapezoid.bottom - trapezoid.top)
 }

@@ -11,15 +11,18 @@ fn times_around(polygon: [Point], x: F64, y: F64) -> Int {
   geometry.whole(radians.to_degrees() / 360.0)
 }
 
-test "the pieces cover the inside of any outline once" (corners: List<(Coordinate, Coordinate)>) {
+test "the trapezoids cover the inside of any outline once" (
+  corners: List<(Coordinate, Coordinate)>,
+) {
   polygon = corners.map(((x, y)) => Point { x, y })
-  pieces = slice(polygon)
+  trapezoids = slice(polygon)
   for y in -1..=12 {
     for x in -1..=12 {
       // No edge passes this close to the right of a whole point.
       column = columns_per_unit * x + columns_per_unit / 100
-      layers = pieces.count(piece => {
-        piece.top <= y < piece.bottom and piece.left.at(y) <= column < piece.right.at(y)
+      layers = trapezoids.count(trapezoid => {
+        trapezoid.top <= y < trapezoid.bottom
+          and trapezoid.left.at(y) <= column < trapezoid.right.at(y)
       })
 
       is_inside = times_around(polygon, F64(x) + 0.01, F64(y) + 0.00001) > 0
