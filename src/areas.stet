@@ -1,37 +1,37 @@
 // Says which of a room's areas a tile is counted in. That's the first one that has a part of it.
-import ./cutting { Plan }
+import ./cutting { Floor }
 import ./geometry { Bounds, Point }
 import ./index { Index }
 import ./room { Room }
 
-// Each area's own floor. There are no plans if there's only one area to choose from.
-pub type Areas { plans: List<Plan>, index: Index }
+// Each area's own floor. There are no floors if there's only one area to choose from.
+pub type Areas { floors: List<Floor>, index: Index }
 
 pub fn Areas.of(room: Room) -> Areas {
   index = Index.of(room.areas.map(walls => Bounds.around(walls)))
-  if room.areas.size == 1 { return Areas { plans: [], index } }
+  if room.areas.size == 1 { return Areas { floors: [], index } }
 
   fixture_index = Index.of(room.fixtures.map(fixture => Bounds.around(fixture)))
-  plans = room.areas.map(walls => {
+  floors = room.areas.map(walls => {
     fixtures = fixture_index.all_meeting(Bounds.around(walls)).map(i => room.fixtures[i])
-    Plan.of(Room { areas: [walls], fixtures })
+    Floor.of(Room { areas: [walls], fixtures })
   })
 
-  Areas { plans, index }
+  Areas { floors, index }
 }
 
 // The area of any tile within bounds that are all on the floor, unless those might differ.
 pub fn Areas.common_area(self, bounds: Bounds) -> Size? {
   nearby = @index.all_meeting(bounds)
   if nearby is [only] { return only }
-  first = try nearby.first_where(i => @plans[i].common_fit(bounds) is not some(:left_out))
-  if @plans[first].common_fit(bounds) is some(:whole) { first } else { none }
+  first = try nearby.first_where(i => @floors[i].common_fit(bounds) is not some(:left_out))
+  if @floors[first].common_fit(bounds) is some(:whole) { first } else { none }
 }
 
 // The area of a tile that's on the floor. Hairlines in neighboring areas may add up to a real part.
 pub fn Areas.area_of(self, corners: [Point]) -> Size {
   nearby = @index.all_meeting(Bounds.around(corners))
   if nearby is [only] { return only }
-  if nearby.first_where(i => @plans[i].fit(corners) is not :left_out) is some(area) { return area }
-  nearby.first_where(i => @plans[i].has_any_of(corners)) else panic("the tile is on the floor")
+  if nearby.first_where(i => @floors[i].fit(corners) is not :left_out) is some(area) { return area }
+  nearby.first_where(i => @floors[i].has_any_of(corners)) else panic("the tile is on the floor")
 }

@@ -118,7 +118,7 @@ fn Opening.room(self) -> F64 { way_out(@walls, @middle).length() }
 // The width of its circle of bare floor, if the outlines allow the tolerance.
 fn Opening.width(self) -> F64 { 2.0 * @room() + F64(lengths.tolerance) }
 
-pub fn pool(pattern: Pattern, cell: Cell, spot: Point) -> Problem {
+pub fn hole(pattern: Pattern, cell: Cell, spot: Point) -> Problem {
   // Growing the tiles until the joints close leaves only the pool open.
   closing = pattern.joint + 2 * lengths.tolerance
   opening =

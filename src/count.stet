@@ -2,11 +2,11 @@
 import colors { Color }
 import printf
 import ./cutting { Percent, Remnant }
-import ./floor { Floor }
 import ./layout { Batch, Layout }
 import ./lengths { as_shown }
 import ./pattern { hex }
 import ./room { Room }
+import ./tiling { Tiling }
 
 pub const default_sliver_limit = 25
 
@@ -68,10 +68,10 @@ fn Totals.lines(self) -> List<Text> {
 data KindCount { tally: Tally = Tally {}, slivers: List<Remnant> = [] }
 
 // Each piece of a cut tile is a sliver if it's under the limit.
-pub fn lines(floor: Floor, room: Room, sliver_limit: Percent) -> List<Text> {
-  layout = Layout.of(floor, room)
+pub fn lines(tiling: Tiling, room: Room, sliver_limit: Percent) -> List<Text> {
+  layout = Layout.of(tiling, room)
   var counts = Map<Kind, KindCount>(), totals = Totals(room.areas.size)
-  for tile in floor.pattern.tiles {
+  for tile in tiling.pattern.tiles {
     edit count = counts.get_or_insert(Kind { shape: tile.shape, color: tile.color }, KindCount {})
     for batch in layout.batches_of(tile) {
       count.tally.add(batch)

@@ -1,8 +1,8 @@
 import graph
-import ./floor { check }
 import ./geometry { Bounds, Point }
 import ./helpers { number_after }
 import ./room as rooms
+import ./tiling { check }
 
 fn counted(tiles: Str, hall: Str, limit: Percent = default_sliver_limit) -> Text {
   lines(check(pattern.parse(tiles)), rooms.parse(hall), limit).join("\n")
@@ -454,10 +454,10 @@ test "every piece under the limit is listed once, whatever else is left of its t
   limit: Percent,
 ) {
   set_time_limit(120s)
-  floor = check(pattern.parse(squares))
+  tiling = check(pattern.parse(squares))
   turn = F64(ruling.degrees)
   room = Room {
-    areas: [floor.pattern.tiles[0].corners.map(corner => corner.turned(turn))],
+    areas: [tiling.pattern.tiles[0].corners.map(corner => corner.turned(turn))],
     fixtures: List
       .filled_by(81, i => i)
       .filter(i => ruling.is_covered[i])
@@ -465,7 +465,7 @@ test "every piece under the limit is listed once, whatever else is left of its t
     start: rooms.Start { turn },
   }
 
-  listed = lines(floor, room, limit).filter(line => line.starts_with("sliver"))
+  listed = lines(tiling, room, limit).filter(line => line.starts_with("sliver"))
   slivers = ruling.pieces().filter(piece => piece.percent < limit)
   expect listed.size == slivers.size
   for sliver in slivers {

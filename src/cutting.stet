@@ -14,12 +14,12 @@ pub data Remnant { percent: Percent, bounds: Bounds }
 pub type Fit = left_out | whole | cut(List<Remnant>)
 
 // A room's floor. The index is of its border.
-pub type Plan { region: Region, border: List<Stretch>, index: Index }
+pub type Floor { region: Region, border: List<Stretch>, index: Index }
 
-pub fn Plan.of(room: Room) -> Plan {
+pub fn Floor.of(room: Room) -> Floor {
   region = Region.of(room.areas, room.fixtures)
   border = region.border()
-  Plan {
+  Floor {
     region,
     border,
     index: Index.of(border.map(stretch => stretch.rounded().bounds().widened(1))),
@@ -27,14 +27,14 @@ pub fn Plan.of(room: Room) -> Plan {
 }
 
 // The fit of any tile within the bounds, unless the floor's border runs through them.
-pub fn Plan.common_fit(self, bounds: Bounds) -> Fit? {
+pub fn Floor.common_fit(self, bounds: Bounds) -> Fit? {
   claim result is not some(:cut(_))
 
   if @index.any_meeting(bounds, i => @border[i].edge.line_meets_bounds(bounds)) { return none }
   if @region.has(bounds.low) { :whole } else { :left_out }
 }
 
-fn Plan.border_within(self, bounds: Bounds) -> List<Stretch> {
+fn Floor.border_within(self, bounds: Bounds) -> List<Stretch> {
   var found = List<Stretch>()
   @index.each_meeting(bounds, i => {
     if @border[i].edge.line_meets_bounds(bounds) { found.push(@border[i]) }
@@ -44,18 +44,18 @@ fn Plan.border_within(self, bounds: Bounds) -> List<Stretch> {
 }
 
 // The parts of the floor's border that run through a tile.
-fn Plan.cuts_through(self, tile: Region, bounds: Bounds) -> List<Edge> {
+fn Floor.cuts_through(self, tile: Region, bounds: Bounds) -> List<Edge> {
   rounded(@border_within(bounds).flat_map(stretch => tile.surrounded(stretch)))
 }
 
 // Whether even a hairline of a tile is on the floor.
-pub fn Plan.has_any_of(self, corners: [Point]) -> Bool {
+pub fn Floor.has_any_of(self, corners: [Point]) -> Bool {
   geometry.edges(corners).any(edge => not @region.divide(edge).inside.is_empty())
     or not @cuts_through(Region.of([corners], []), Bounds.around(corners)).is_empty()
 }
 
 // The corners run clockwise.
-pub fn Plan.fit(self, corners: [Point]) -> Fit {
+pub fn Floor.fit(self, corners: [Point]) -> Fit {
   tile = Region.of([corners], [])
   cuts = @cuts_through(tile, Bounds.around(corners))
   sides = geometry.edges(corners).map(edge => @region.divide(edge))
@@ -88,7 +88,7 @@ pub fn Plan.fit(self, corners: [Point]) -> Fit {
   :cut([Remnant { percent: percent_of(corners, double_area), bounds: hairlines.bounds_of(runs) }])
 }
 
-fn Plan.loses(self, tile: Region, point: Point) -> Bool {
+fn Floor.loses(self, tile: Region, point: Point) -> Bool {
   tile.has(point) and not @region.has(point)
 }
 

@@ -7,12 +7,12 @@ const hall = "walls -500,-500 500,-500 500,500 -500,500"
 // The room's lines are separated by semicolons. The tile and the room are both turned.
 fn turned_fit(tile: Str, lines: Str, degrees: F64) -> Fit {
   room = rooms.parse(lines.replace(";", "\n"))
-  plan = Plan.of(Room {
+  floor = Floor.of(Room {
     areas: room.areas.map(walls => turned(walls, degrees)),
     fixtures: room.fixtures.map(fixture => turned(fixture, degrees)),
   })
 
-  plan.fit(turned(tile.words().map(word => syntax.parse_point(word)), degrees))
+  floor.fit(turned(tile.words().map(word => syntax.parse_point(word)), degrees))
 }
 
 fn turned(corners: [Point], degrees: F64) -> List<Point> {

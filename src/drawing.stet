@@ -2,12 +2,12 @@
 // a room, a mask hides all that's off the floor.
 import colors { Color }
 import markup
-import ./floor { Floor }
 import ./geometry { Bounds, Point, origin }
 import ./layout { Layout }
 import ./lengths { show }
 import ./pattern { hex }
 import ./room { Room }
+import ./tiling { Tiling }
 
 // The picture's longer side, in pixels. Everything inside it is in millimeters.
 const picture_pixels = 900
@@ -16,25 +16,25 @@ const picture_pixels = 900
 const lines_per_picture = 600
 
 // The side of a square patch that shows four repeats, or fewer if the cell is very slender.
-pub fn default_side(floor: Floor) -> Int {
-  side = min(4.0 * floor.cell.long.vector().length(), 200.0 * floor.cell.short.vector().length())
+pub fn default_side(tiling: Tiling) -> Int {
+  side = min(4.0 * tiling.cell.long.vector().length(), 200.0 * tiling.cell.short.vector().length())
   geometry.whole(side).round_up(lengths.millimeter)
 }
 
 // Draws the patch from 0,0 to `size`. It's written a line at a time, since it may be very large.
-pub fn draw<E>(floor: Floor, size: Point, write_line: fn(Html) fails E) {
+pub fn draw<E>(tiling: Tiling, size: Point, write_line: fn(Html) fails E) {
   require size.x > 0, size.y > 0
 
   write_line("""
     {opening_tag(Bounds { low: origin, high: size })}
-    <rect width="{show(size.x)}" height="{show(size.y)}" fill="{hex(floor.pattern.grout)}"/>
+    <rect width="{show(size.x)}" height="{show(size.y)}" fill="{hex(tiling.pattern.grout)}"/>
     """)
 
-  for tile in floor.pattern.tiles {
+  for tile in tiling.pattern.tiles {
     // These are the shifts that bring the tile's bounds onto the patch.
     bounds = Bounds.around(tile.corners)
     shifts = Bounds { low: origin.minus(bounds.high), high: size.minus(bounds.low) }
-    floor.cell.each_shift_within(shifts, shift => {
+    tiling.cell.each_shift_within(shifts, shift => {
       write_line(polygon(geometry.shifted(tile.corners, shift), tile.color))
     })
   }
@@ -43,7 +43,7 @@ pub fn draw<E>(floor: Floor, size: Point, write_line: fn(Html) fails E) {
 }
 
 // Draws the tiles on a room's floor, in a frame that just holds all its areas.
-pub fn draw_room<E>(floor: Floor, room: Room, write_line: fn(Html) fails E) {
+pub fn draw_room<E>(tiling: Tiling, room: Room, write_line: fn(Html) fails E) {
   frame = Bounds.around(room.wall_corners())
   (low, size) = (frame.low, frame.high.minus(frame.low))
   (x, y, width, height) = (show(low.x), show(low.y), show(size.x), show(size.y))
@@ -60,11 +60,11 @@ pub fn draw_room<E>(floor: Floor, room: Room, write_line: fn(Html) fails E) {
   write_line("""
     </mask>
     <g mask="url(#floor)">
-    <rect x="{x}" y="{y}" width="{width}" height="{height}" fill="{hex(floor.pattern.grout)}"/>
+    <rect x="{x}" y="{y}" width="{width}" height="{height}" fill="{hex(tiling.pattern.grout)}"/>
     """)
 
-  layout = Layout.of(floor, room)
-  for tile in floor.pattern.tiles {
+  layout = Layout.of(tiling, room)
+  for tile in tiling.pattern.tiles {
     layout.each_copy_of(tile, corners => write_line(polygon(corners, tile.color)))
   }
 

@@ -1,7 +1,7 @@
 import ./count
-import ./floor { check }
 import ./pattern
 import ./room as rooms
+import ./tiling { check }
 
 type Place = Int where -40 <= it <= 40
 type Extent = Int where 1 <= it <= 40

@@ -1,11 +1,11 @@
 // What the tests of whole patterns share. The lines of a pattern are separated by semicolons here.
 import vectors { vec2 }
-import ./floor
 import ./geometry { Vector }
 import ./pattern
+import ./tiling
 
 pub fn complaints(source: Str) -> List<Text> {
-  _ = floor.check(pattern.parse(source.replace(";", "\n"))) catch e {
+  _ = tiling.check(pattern.parse(source.replace(";", "\n"))) catch e {
     return e.problems.map(problem => "{problem.line}: {problem.message}")
   }
 

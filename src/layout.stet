@@ -3,14 +3,14 @@
 // not by the floor's size.
 import ./areas { Areas }
 import ./cell { Cell }
-import ./cutting { Fit, Plan }
-import ./floor { Floor }
+import ./cutting { Fit, Floor }
 import ./geometry { Bounds, Point }
 import ./pattern { Tile }
 import ./room { Room, Start }
+import ./tiling { Tiling }
 
 // `walls` has the corners of all the areas, in the pattern's own coordinates.
-pub type Layout { cell: Cell, start: Start, plan: Plan, areas: Areas, walls: List<Point> }
+pub type Layout { cell: Cell, start: Start, floor: Floor, areas: Areas, walls: List<Point> }
 
 // Copies of a tile that all have the same fit and area, by the indexes of their shifts. Those that
 // are left out have no area.
@@ -43,10 +43,10 @@ pub fn Batch.size(self) -> Int {
   (@indexes.high.x - @indexes.low.x + 1) * (@indexes.high.y - @indexes.low.y + 1)
 }
 
-pub fn Layout.of(floor: Floor, room: Room) -> Layout {
+pub fn Layout.of(tiling: Tiling, room: Room) -> Layout {
   start = room.start
   walls = room.wall_corners().map(corner => corner.minus(start.place).turned(-start.turn))
-  Layout { cell: floor.cell, start, plan: Plan.of(room), areas: Areas.of(room), walls }
+  Layout { cell: tiling.cell, start, floor: Floor.of(room), areas: Areas.of(room), walls }
 }
 
 // The copies of a tile that might reach inside the walls.
@@ -76,7 +76,7 @@ fn Layout.judged(self, tile: Tile, reach: Bounds, indexes: Bounds) -> List<Batch
   // A copy's corners are rounded once, and these bounds twice.
   shifts = Bounds.around(indexes.corners().map(index => @placed(@cell.shift_to(index))))
   bounds = Bounds { low: shifts.low.plus(reach.low), high: shifts.high.plus(reach.high) }.widened(2)
-  if @plan.common_fit(bounds) is some(fit) {
+  if @floor.common_fit(bounds) is some(fit) {
     if fit is :left_out { return [Batch { indexes, fit }] }
     if @areas.common_area(bounds) is some(area) { return [Batch { indexes, fit, area }] }
   }
@@ -87,7 +87,7 @@ fn Layout.judged(self, tile: Tile, reach: Bounds, indexes: Bounds) -> List<Batch
 
 fn Layout.judged_alone(self, tile: Tile, indexes: Bounds) -> Batch {
   corners = @copy_at(tile, @cell.shift_to(indexes.low))
-  fit = @plan.fit(corners)
+  fit = @floor.fit(corners)
   Batch { indexes, fit, area: if fit is :left_out { none } else { @areas.area_of(corners) } }
 }
 

@@ -1,7 +1,7 @@
-import ./floor { check }
 import ./lengths
 import ./pattern
 import ./room as rooms
+import ./tiling { check }
 
 type Place = Int where -30 <= it <= 30
 type Lean = Int where -3 <= it <= 3
@@ -15,7 +15,7 @@ const first = point(12, 3)
 const second = point(-3, 9)
 const shapes = "shape a 0,0 12,3 9,12 -3,9 2,6\nshape b 0,0 2,6 -3,9"
 
-fn written(skew: Int, move: Point) -> Floor {
+fn written(skew: Int, move: Point) -> Tiling {
   check(pattern.parse("""
     joint 0
     repeat {second.plus(first.times(skew))} {first.times(-1)}
@@ -26,10 +26,10 @@ fn written(skew: Int, move: Point) -> Floor {
 }
 
 // A line for each copy on the floor, with its corners and its fit.
-fn laid(floor: Floor, room: Room) -> List<Text> {
-  layout = Layout.of(floor, room)
+fn laid(tiling: Tiling, room: Room) -> List<Text> {
+  layout = Layout.of(tiling, room)
   var copies = List<Text>()
-  for tile in floor.pattern.tiles {
+  for tile in tiling.pattern.tiles {
     for batch in layout.batches_of(tile).filter(batch => batch.fit is not :left_out) {
       before = copies.size
       layout.cell.each_shift_among(batch.indexes, shift => {
@@ -58,7 +58,7 @@ test "every copy on the floor is laid once, however the motif and repeat are wri
     start {x},{y} turn {turn}
     """)
 
-  plan = Plan.of(room)
+  floor = Floor.of(room)
   var expected = List<Text>()
   for tile in written(0, geometry.origin).pattern.tiles {
     for i in -11..=11 {
@@ -66,7 +66,7 @@ test "every copy on the floor is laid once, however the motif and repeat are wri
         corners = geometry.shifted(tile.corners, first.times(i).plus(second.times(j)))
           .map(corner => corner.turned(F64(turn)).plus(point(x, y)))
         if not Bounds.around(corners).meets(Bounds.around(room.wall_corners())) { continue }
-        fit = plan.fit(corners)
+        fit = floor.fit(corners)
         if fit is not :left_out { expected.push("{corners} {fit}") }
       }
     }
@@ -76,7 +76,7 @@ test "every copy on the floor is laid once, however the motif and repeat are wri
 }
 
 test "a turned pattern doesn't drift in a kilometer" {
-  floor = check(
+  tiling = check(
     pattern.parse("joint 0\nrepeat 1,0 0,1\nshape s 0,0 1,0 1,1 0,1\ntile s at 0,0 color red")
   )
   block = Bounds { low: point(900_000, 0), high: point(900_003, 2) }
@@ -85,7 +85,7 @@ test "a turned pattern doesn't drift in a kilometer" {
     start: Start { turn: 37.0 },
   }
 
-  copies = laid(floor, room)
+  copies = laid(tiling, room)
   expect copies.size == 6 and copies.all(line => line.ends_with("whole"))
 }
 

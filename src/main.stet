@@ -6,15 +6,15 @@ import printf
 import ./count
 import ./cutting { Percent }
 import ./drawing
-import ./floor { Floor }
 import ./geometry { Point }
 import ./pattern
 import ./room as rooms { Room }
 import ./syntax { Rejection }
+import ./tiling { Tiling }
 
 // No drawing or count is printed or saved until the pattern has passed, or if the room was
 // rejected.
-claim before io.save_or_print(_, _) { floor.check returned _ }
+claim before io.save_or_print(_, _) { tiling.check returned _ }
 claim before io.save_or_print(_, _) { not rooms.parse failed _ }
 
 // Checks that a repeating tile pattern leaves no gaps or overlaps, and draws it as SVG.
@@ -46,14 +46,14 @@ type Input { file: cli.FileOrDash, source: List<u8> }
 
 fn main() -> u8 {
   // A rejection always shows in the exit code, even with --check.
-  claim if pattern.parse failed _ or floor.check failed _ or rooms.parse failed _ { result == 1 }
+  claim if pattern.parse failed _ or tiling.check failed _ or rooms.parse failed _ { result == 1 }
 
   options = cli.read<Options>("tiles") catch e { return cli.report(e) }
   if options.conflict() is some(message) { return cli.report(cli.invalid("tiles", message)) }
   (pattern_input, room_input) = read_inputs(options) catch e { return io.report(2, "tiles: {e}") }
 
   // The room's problems are reported even if the pattern has some too.
-  verdict: Floor? = floor.check(pattern.parse(pattern_input.source)) catch e {
+  verdict: Tiling? = tiling.check(pattern.parse(pattern_input.source)) catch e {
     report_rejection(pattern_input.file, e)
     none
   }
@@ -117,7 +117,7 @@ fn read_input(file: cli.FileOrDash) -> Input {
   Input { file, source: io.reader_or_stdin(file.path()).read_all() }
 }
 
-fn write_output(passed: Floor, room: Room?, options: Options) {
+fn write_output(passed: Tiling, room: Room?, options: Options) {
   io.save_or_print(options.out?.path(), add => match room {
     some(laid_in) if options.count => {
       limit = options.sliver else count.default_sliver_limit

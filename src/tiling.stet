@@ -13,7 +13,7 @@ import ./syntax { Problem, Rejection }
 const max_span = 1000
 
 // A pattern that has passed. Only `check` can make one.
-pub type Floor { pub readonly pattern: Pattern, pub readonly cell: Cell }
+pub type Tiling { pub readonly pattern: Pattern, pub readonly cell: Cell }
   claim @cell.repeats_as(@pattern.repeat.first, @pattern.repeat.second)
   claim fits(@pattern, @cell)
 
@@ -31,7 +31,7 @@ spec fn has_usable_sizes(pattern: Pattern, cell: Cell) -> Bool {
 }
 
 // Overlaps and gaps are looked for separately, and one of each is reported.
-pub fn check(take pattern: Pattern) -> Floor {
+pub fn check(take pattern: Pattern) -> Tiling {
   claim if succeeds { result.pattern == old pattern }
 
   // Once the repeat and the sizes are accepted, nothing is refused but a floor that doesn't fit.
@@ -43,10 +43,10 @@ pub fn check(take pattern: Pattern) -> Floor {
   reject_if_any(pattern.tiles.filter_map(tile => size_problem(tile, cell, pattern.repeat.line)))
 
   overlap = find_overlap(pattern, cell)
-  hole = find_gap(pattern, cell) else find_pool(pattern, cell)
-  reject_if_any([overlap, hole].filter_map(problem => problem))
+  gap_or_hole = find_gap(pattern, cell) else find_hole(pattern, cell)
+  reject_if_any([overlap, gap_or_hole].filter_map(problem => problem))
 
-  Floor { pattern, cell }
+  Tiling { pattern, cell }
 }
 
 fn reject_if_any(take problems: List<Problem>) {
@@ -95,9 +95,9 @@ fn find_gap(pattern: Pattern, cell: Cell) -> Problem? {
 }
 
 // The long miters of sharp points could otherwise fill a hole of any size.
-fn find_pool(pattern: Pattern, cell: Cell) -> Problem? {
+fn find_hole(pattern: Pattern, cell: Cell) -> Problem? {
   if not has_sharp_corner(pattern) { return none }
-  blame.pool(pattern, cell, try cell.find(:gap, surroundings(pattern)))
+  blame.hole(pattern, cell, try cell.find(:gap, surroundings(pattern)))
 }
 
 // The claims above share these four with the code, so each says for itself that it leaves out no
