@@ -1,7 +1,7 @@
 // Counts the tiles on a room's floor, and lists the slivers.
 import colors { Color }
 import printf
-import ./cutting { Percent, Remnant }
+import ./cutting { Percent, Piece }
 import ./layout { Batch, Layout }
 import ./lengths { as_shown }
 import ./pattern { hex }
@@ -65,7 +65,7 @@ fn Totals.lines(self) -> List<Text> {
   List.filled_by(@by_area.size, i => @by_area[i].line("area {i + 1}")) + [total]
 }
 
-data KindCount { tally: Tally = Tally {}, slivers: List<Remnant> = [] }
+data KindCount { tally: Tally = Tally {}, slivers: List<Piece> = [] }
 
 // Each piece of a cut tile is a sliver if it's under the limit.
 pub fn lines(tiling: Tiling, room: Room, sliver_limit: Percent) -> List<Text> {
@@ -93,19 +93,19 @@ pub fn lines(tiling: Tiling, room: Room, sliver_limit: Percent) -> List<Text> {
 // matter.
 fn sliver_lines(counts: Map<Kind, KindCount>) -> List<Text> {
   kinds = counts.keys()
-  var slivers = List<(Int, Remnant)>()
+  var slivers = List<(Int, Piece)>()
   for i, kind in kinds {
-    slivers.append(counts[kind].slivers.map(remnant => (i, remnant)))
+    slivers.append(counts[kind].slivers.map(piece => (i, piece)))
   }
 
-  slivers.sort_by(((i, remnant)) => (place_as_shown(remnant), i, remnant.percent))
-  slivers.map(((i, remnant)) => {
-    (low, high) = (remnant.bounds.low, remnant.bounds.high)
-    "sliver: {kinds[i].label()}, {remnant.percent}% left, from {low} to {high}"
+  slivers.sort_by(((i, piece)) => (place_as_shown(piece), i, piece.percent))
+  slivers.map(((i, piece)) => {
+    (low, high) = (piece.bounds.low, piece.bounds.high)
+    "sliver: {kinds[i].label()}, {piece.percent}% left, from {low} to {high}"
   })
 }
 
-fn place_as_shown(remnant: Remnant) -> (Int, Int, Int, Int) {
-  (low, high) = (remnant.bounds.low, remnant.bounds.high)
+fn place_as_shown(piece: Piece) -> (Int, Int, Int, Int) {
+  (low, high) = (piece.bounds.low, piece.bounds.high)
   (as_shown(low.y), as_shown(low.x), as_shown(high.y), as_shown(high.x))
 }

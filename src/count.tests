@@ -427,7 +427,7 @@ fn Ruling.corners_of(self, cell: Size) -> List<Point> {
 }
 
 // Seams make no difference, so a piece is a set of uncovered blocks that are side by side.
-fn Ruling.pieces(self) -> List<Remnant> {
+fn Ruling.pieces(self) -> List<Piece> {
   blocks =
     List.filled_by(16, i => 10 + i / 4 * 18 + i % 4 * 2).filter(cell => not @is_covered[cell])
   groups = blocks.map(first => {
@@ -437,7 +437,7 @@ fn Ruling.pieces(self) -> List<Remnant> {
       .sorted()
   })
 
-  Set.of(groups).keys().map(group => Remnant {
+  Set.of(groups).keys().map(group => Piece {
     percent: group.sum(cell => (cell % 9 + 1) / 2 * ((cell / 9 + 1) / 2)),
     bounds: Bounds.around(group.flat_map(cell => @corners_of(cell))),
   })

@@ -1,17 +1,17 @@
 // Judges how much of a tile is on a room's floor.
 import ./geometry { Bounds, Edge, Point }
+import ./grouping
 import ./hairlines { Border, Run }
 import ./index { Index }
-import ./patches
 import ./region { Region, Stretch }
 import ./room { Room }
 
 pub type Percent = Int where 0 <= it <= 100
 
 // A piece that's left of a cut tile. Its percentage is of the whole tile.
-pub data Remnant { percent: Percent, bounds: Bounds }
+pub data Piece { percent: Percent, bounds: Bounds }
 
-pub type Fit = left_out | whole | cut(List<Remnant>)
+pub type Fit = left_out | whole | cut(List<Piece>)
 
 // A room's floor. The index is of its border.
 pub type Floor { region: Region, border: List<Stretch>, index: Index }
@@ -85,20 +85,20 @@ pub fn Floor.fit(self, corners: [Point]) -> Fit {
 
   // A lone piece has all the area that's left, even in hairlines.
   double_area = kept.sum(edge => edge.from.minus(corners[0]).cross(edge.to.minus(corners[0])))
-  :cut([Remnant { percent: percent_of(corners, double_area), bounds: hairlines.bounds_of(runs) }])
+  :cut([Piece { percent: percent_of(corners, double_area), bounds: hairlines.bounds_of(runs) }])
 }
 
 fn Floor.loses(self, tile: Region, point: Point) -> Bool {
   tile.has(point) and not @region.has(point)
 }
 
-// Divides a tile along its cuts, and wherever it's down to a hairline. A patch is a piece if it has
-// one of the runs, which are beside the real parts that are on the floor.
-fn pieces_between(cuts: [Edge], corners: [Point], runs: [Run]) -> List<Remnant> {
+// Divides a tile along its cuts, and wherever it's down to a hairline. The runs are beside the real
+// parts that are on the floor, so each group of them that's still joined up is a piece.
+fn pieces_between(cuts: [Edge], corners: [Point], runs: [Run]) -> List<Piece> {
   seals = hairlines.seals_between(cuts + geometry.edges(corners))
-  patches.around(runs.map(run => run.center), corners, cuts + seals).map(patch => Remnant {
-    percent: percent_of(corners, patch.double_area),
-    bounds: hairlines.bounds_of(patch.points.map(i => runs[i])),
+  grouping.groups_of(runs.map(run => run.center), corners, cuts + seals).map(group => Piece {
+    percent: percent_of(corners, group.double_area),
+    bounds: hairlines.bounds_of(group.points.map(i => runs[i])),
   })
 }
 

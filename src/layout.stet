@@ -27,7 +27,7 @@ pub spec fn shares_out(batches: [Batch], indexes: Bounds) -> Bool {
   }
 }
 
-// Whether each cut tile has a batch to itself, and so remnants of its own.
+// Whether each cut tile has a batch to itself, and so pieces of its own.
 pub spec fn cuts_singly(batches: [Batch]) -> Bool {
   every batch in batches {
     if batch.fit is :cut(_) { batch.indexes.low == batch.indexes.high }

@@ -25,7 +25,7 @@ data Options {
   height: PatchSide?,     // the height of floor to draw (default: the width)
   room: cli.FileOrDash?,  // lay the pattern in this room
   count: Bool,            // count the room's tiles, in place of drawing them
-  sliver: Percent?,       // list the cut tiles that have less than this left (default: 25)
+  sliver: Percent?,       // list the pieces that are under this share of a tile (default: 25)
   check: Bool,            // only check the pattern and any room, and output nothing
 }
 

@@ -1,5 +1,6 @@
-// Divides a polygon along some barriers, into the patches that are still joined up. Each barrier is
-// given a few nanometers of width, so that it closes against whatever it was rounded away from.
+// Groups some points in a polygon by whether there's a way between them that crosses no barrier.
+// Each barrier is given a few nanometers of width, so that it closes against whatever it was
+// rounded away from.
 import graph { UnionFind }
 import ./coverage { Trapezoid }
 import ./geometry { Edge, Point }
@@ -7,13 +8,13 @@ import ./slicing { columns_per_unit }
 
 const half_width = 3.0
 
-// The area has all that the barriers' width could have taken given back, and so a little more. The
-// points that are in the patch are given by their positions.
-pub data Patch { double_area: i128, points: List<Size> = [] }
+// Points that can reach each other, by their positions, and twice the area that they can reach.
+// That has all that the barriers' width could have taken given back, and so a little more.
+pub data Group { double_area: i128, points: List<Size> = [] }
 
-// The patches that have any of the points. A point on a barrier isn't in one. The corners run
-// clockwise, and the barriers may cross each other and the outline.
-pub fn around(points: [Point], corners: [Point], barriers: [Edge]) -> List<Patch> {
+// A point that's on a barrier or outside the polygon is in no group. The corners run clockwise, and
+// the barriers may cross each other and the outline.
+pub fn groups_of(points: [Point], corners: [Point], barriers: [Edge]) -> List<Group> {
   holes = barriers.flat_map(barrier => geometry.edges(barrier.thickened(half_width).reversed()))
   var waiting = List.filled_by(points.size, i => i).sorted_by(i => -points[i].y)
   var sweep = Sweep {}, found = List<(Size, Size)>()
@@ -26,24 +27,22 @@ pub fn around(points: [Point], corners: [Point], barriers: [Edge]) -> List<Patch
   })
 
   slack = geometry.whole(2.0 * (half_width + 1.0) * barriers.sum(barrier => barrier.length()))
-  var patches = Map<Size, Patch>()
+  var groups = Map<Size, Group>()
   for (i, label) in found {
-    patches.get_or_insert(sweep.joined.find(label), Patch { double_area: slack }).points.push(i)
+    groups.get_or_insert(sweep.joined.find(label), Group { double_area: slack }).points.push(i)
   }
 
   for label, double_area in sweep.double_areas {
-    if edit patches.get(sweep.joined.find(label)) is some(patch) {
-      patch.double_area += double_area
-    }
+    if edit groups.get(sweep.joined.find(label)) is some(group) { group.double_area += double_area }
   }
 
-  patches.values()
+  groups.values()
 }
 
 // A trapezoid takes the label of one that it stands on, or else a new one.
 data Part { trapezoid: Trapezoid, label: Size }
 
-// Only the latest band is kept. Labels are joined once they turn out to be of one patch.
+// Only the latest band is kept. Labels are joined once a way between them turns up.
 type Sweep { band: List<Part> = [], double_areas: List<i128> = [], joined: UnionFind = UnionFind() }
 
 fn Sweep.advance(edit self, trapezoids: [Trapezoid]) {

@@ -18,7 +18,7 @@ fn barrier_between(first: Int, second: Int, degrees: u8) -> Edge {
   }
 }
 
-test "cells are in one patch if there's a way between them" (is_shut: [Bool; 12], degrees: u8) {
+test "cells are in one group if there's a way between them" (is_shut: [Bool; 12], degrees: u8) {
   var barriers = List<Edge>(), ways = List<(Int, Int)>()
   for i, (first, second) in sides() {
     if is_shut[i] {
@@ -31,16 +31,16 @@ test "cells are in one patch if there's a way between them" (is_shut: [Bool; 12]
   square = Bounds { low: geometry.origin, high: point(6, 6, 0) }.corners()
   middles = List.filled_by(9, cell => point(cell % 3 * 2 + 1, cell / 3 * 2 + 1, degrees))
   strays = barriers.map(barrier => barrier.from) + [point(7, 3, degrees), point(3, -1, degrees)]
-  patches = around(middles + strays, square.map(corner => corner.turned(F64(degrees))), barriers)
+  groups = groups_of(middles + strays, square.map(corner => corner.turned(F64(degrees))), barriers)
 
-  expect patches.flat_map(patch => patch.points).sorted() == List.filled_by(9, cell => cell)
-  for patch in patches {
+  expect groups.flat_map(group => group.points).sorted() == List.filled_by(9, cell => cell)
+  for group in groups {
     reached = graph.reachable(
-      [Int(patch.points[0])],
+      [Int(group.points[0])],
       from => ways.filter(way => way.0 == from).map(way => way.1),
     )
-    expect patch.points.size == reached.size and patch.points.all(cell => reached.has(cell))
-    area = F64(patch.double_area) / 2.0 / F64(millimeter).powi(2)
+    expect group.points.size == reached.size and group.points.all(cell => reached.has(cell))
+    area = F64(group.double_area) / 2.0 / F64(millimeter).powi(2)
     expect (area - 4.0 * F64(reached.size)).abs() < 0.001
   }
 }
