@@ -1,8 +1,11 @@
 // Judges how much of a tile is on a room's floor.
+import ./border { Border }
+import ./cracks
 import ./geometry { Bounds, Edge, Point }
 import ./grouping
-import ./hairlines { Border, Run }
+import ./hairlines { Run }
 import ./index { Index }
+import ./necks
 import ./region { Region, Stretch }
 import ./room { Room }
 
@@ -67,9 +70,9 @@ pub fn Floor.fit(self, corners: [Point]) -> Fit {
   if lost.is_empty() { return :whole }
   if kept.is_empty() { return :left_out }
 
-  runs = Border.of(kept).runs(point => tile.has(point) and @region.has(point))
+  runs = hairlines.runs(Border.of(kept), point => tile.has(point) and @region.has(point))
   offcut = Border.of(lost)
-  if not offcut.has_real_part(point => @loses(tile, point)) {
+  if not hairlines.has_real_part(offcut, point => @loses(tile, point)) {
     is_on = not runs.is_empty() or length_of(sides_on) > length_of(sides_off)
     return if is_on { :whole } else { :left_out }
   }
@@ -78,7 +81,7 @@ pub fn Floor.fit(self, corners: [Point]) -> Fit {
 
   // Most tiles are convex and have one straight cut, which can't split them.
   if cuts.size > 1 or not geometry.is_convex(corners) {
-    real_cuts = offcut.beside_real_parts(cuts_off, point => @loses(tile, point))
+    real_cuts = cracks.removed_from(cuts_off, offcut, point => @loses(tile, point))
     pieces = pieces_between(real_cuts, corners, runs)
     if pieces.size > 1 { return :cut(pieces) }
   }
@@ -95,7 +98,7 @@ fn Floor.loses(self, tile: Region, point: Point) -> Bool {
 // Divides a tile along its cuts, and wherever it's down to a hairline. The runs are beside the real
 // parts that are on the floor, so each group of them that's still joined up is a piece.
 fn pieces_between(cuts: [Edge], corners: [Point], runs: [Run]) -> List<Piece> {
-  seals = hairlines.seals_between(cuts + geometry.edges(corners))
+  seals = necks.seals_between(cuts + geometry.edges(corners))
   grouping.groups_of(runs.map(run => run.center), corners, cuts + seals).map(group => Piece {
     percent: percent_of(corners, group.double_area),
     bounds: hairlines.bounds_of(group.points.map(i => runs[i])),

@@ -6,8 +6,8 @@ fn outline(text: Str) -> List<Point> {
 
 fn real_bounds(corners: [Point]) -> Bounds? {
   border = Border.of(geometry.edges(corners))
-  runs = border.runs(at => geometry.signed_distance(corners, at.vector()) < 0.0)
-  if runs.is_empty() { none } else { bounds_of(runs) }
+  found = runs(border, at => geometry.signed_distance(corners, at.vector()) < 0.0)
+  if found.is_empty() { none } else { bounds_of(found) }
 }
 
 fn box_of(text: Str) -> Text {
