@@ -32,6 +32,6 @@ pub fn Areas.common_area(self, bounds: Bounds) -> Size? {
 pub fn Areas.area_of(self, corners: [Point]) -> Size {
   nearby = @index.all_meeting(Bounds.around(corners))
   if nearby is [only] { return only }
-  if nearby.first_where(i => @floors[i].fit(corners) is not :left_out) is some(area) { return area }
+  if nearby.first_where(i => not @floors[i].leaves_out(corners)) is some(area) { return area }
   nearby.first_where(i => @floors[i].has_any_of(corners)) else panic("the tile is on the floor")
 }

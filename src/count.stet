@@ -1,10 +1,10 @@
 // Counts the tiles on a room's floor, and lists the slivers.
 import colors { Color }
 import printf
-import ./cutting { Percent, Piece }
 import ./layout { Batch, Layout }
 import ./lengths { as_shown }
 import ./pattern { hex }
+import ./pieces { Percent, Piece }
 import ./room { Room }
 import ./tiling { Tiling }
 

@@ -1,20 +1,17 @@
 // Judges how much of a tile is on a room's floor.
 import ./border { Border }
-import ./cracks
-import ./geometry { Bounds, Edge, Point }
-import ./grouping
-import ./hairlines { Run }
+import ./geometry { Bounds, Point }
+import ./hairlines
 import ./index { Index }
-import ./necks
+import ./overlay { Overlay }
+import ./pieces { CutParts, Piece }
 import ./region { Region, Stretch }
 import ./room { Room }
 
-pub type Percent = Int where 0 <= it <= 100
-
-// A piece that's left of a cut tile. Its percentage is of the whole tile.
-pub data Piece { percent: Percent, bounds: Bounds }
-
 pub type Fit = left_out | whole | cut(List<Piece>)
+
+// A fit whose pieces haven't been found or measured yet.
+type Verdict = left_out | whole | cut(CutParts)
 
 // A room's floor. The index is of its border.
 pub type Floor { region: Region, border: List<Stretch>, index: Index }
@@ -46,83 +43,38 @@ fn Floor.border_within(self, bounds: Bounds) -> List<Stretch> {
   found
 }
 
-// The parts of the floor's border that run through a tile.
-fn Floor.cuts_through(self, tile: Region, bounds: Bounds) -> List<Edge> {
-  rounded(@border_within(bounds).flat_map(stretch => tile.surrounded(stretch)))
+// The corners run clockwise, here and below.
+fn Floor.overlay(self, corners: [Point]) -> Overlay {
+  Overlay.of(corners, @region, @border_within(Bounds.around(corners)))
 }
+
+pub fn Floor.fit(self, corners: [Point]) -> Fit {
+  overlay = @overlay(corners)
+  match verdict(overlay) {
+    :left_out => :left_out
+    :whole => :whole
+    :cut(parts) => :cut(pieces.of(overlay, parts))
+  }
+}
+
+pub fn Floor.leaves_out(self, corners: [Point]) -> Bool { verdict(@overlay(corners)) is :left_out }
 
 // Whether even a hairline of a tile is on the floor.
-pub fn Floor.has_any_of(self, corners: [Point]) -> Bool {
-  geometry.edges(corners).any(edge => not @region.divide(edge).inside.is_empty())
-    or not @cuts_through(Region.of([corners], []), Bounds.around(corners)).is_empty()
-}
+pub fn Floor.has_any_of(self, corners: [Point]) -> Bool { not @overlay(corners).keeps_nothing() }
 
-// The corners run clockwise.
-pub fn Floor.fit(self, corners: [Point]) -> Fit {
-  tile = Region.of([corners], [])
-  cuts = @cuts_through(tile, Bounds.around(corners))
-  sides = geometry.edges(corners).map(edge => @region.divide(edge))
-  sides_on = sides.flat_map(side => rounded(side.inside))
-  sides_off = sides.flat_map(side => rounded(side.outside))
+// A tile is cut if it both keeps a real part and loses one.
+fn verdict(overlay: Overlay) -> Verdict {
+  if overlay.loses_nothing() { return :whole }
+  if overlay.keeps_nothing() { return :left_out }
 
-  cuts_off = cuts.map(cut => cut.reversed())
-  (kept, lost) = (sides_on + cuts, sides_off + cuts_off)
-  if lost.is_empty() { return :whole }
-  if kept.is_empty() { return :left_out }
-
-  runs = hairlines.runs(Border.of(kept), point => tile.has(point) and @region.has(point))
-  offcut = Border.of(lost)
-  if not hairlines.has_real_part(offcut, point => @loses(tile, point)) {
-    is_on = not runs.is_empty() or length_of(sides_on) > length_of(sides_off)
-    return if is_on { :whole } else { :left_out }
+  kept = hairlines.runs(Border.of(overlay.kept_edges()), point => overlay.keeps(point))
+  offcut = Border.of(overlay.lost_edges())
+  keeps_real_part = not kept.is_empty()
+  loses_real_part = hairlines.has_real_part(offcut, point => overlay.loses(point))
+  match (keeps_real_part, loses_real_part) {
+    (true, true) => :cut(CutParts { kept, offcut })
+    (true, false) => :whole
+    (false, true) => :left_out
+    (false, false) => if overlay.is_outline_mostly_kept() { :whole } else { :left_out }
   }
-
-  if runs.is_empty() { return :left_out }
-
-  // Most tiles are convex and have one straight cut, which can't split them.
-  if cuts.size > 1 or not geometry.is_convex(corners) {
-    real_cuts = cracks.removed_from(cuts_off, offcut, point => @loses(tile, point))
-    pieces = pieces_between(real_cuts, corners, runs)
-    if pieces.size > 1 { return :cut(pieces) }
-  }
-
-  // A lone piece has all the area that's left, even in hairlines.
-  double_area = kept.sum(edge => edge.from.minus(corners[0]).cross(edge.to.minus(corners[0])))
-  :cut([Piece { percent: percent_of(corners, double_area), bounds: hairlines.bounds_of(runs) }])
-}
-
-fn Floor.loses(self, tile: Region, point: Point) -> Bool {
-  tile.has(point) and not @region.has(point)
-}
-
-// Divides a tile along its cuts, and wherever it's down to a hairline. The runs are beside the real
-// parts that are on the floor, so each group of them that's still joined up is a piece.
-fn pieces_between(cuts: [Edge], corners: [Point], runs: [Run]) -> List<Piece> {
-  seals = necks.seals_between(cuts + geometry.edges(corners))
-  grouping.groups_of(runs.map(run => run.center), corners, cuts + seals).map(group => Piece {
-    percent: percent_of(corners, group.double_area),
-    bounds: hairlines.bounds_of(group.points.map(i => runs[i])),
-  })
-}
-
-fn rounded(stretches: [Stretch]) -> List<Edge> { stretches.map(stretch => stretch.rounded()) }
-
-fn length_of(edges: [Edge]) -> F64 { edges.sum(edge => edge.length()) }
-
-// How much of a tile an area is.
-fn percent_of(corners: [Point], double_area: i128) -> Percent {
-  // Rounding the corners mustn't turn a half down, so this adds a nanometer all around the tile.
-  // That can be more than was cut off.
-  slack = 2 * geometry.whole(length_of(geometry.edges(corners)))
-  all = geometry.double_area(corners)
-  nearest_percent((double_area + slack).clamp(0, all), all)
-}
-
-fn nearest_percent(part: i128, all: i128) -> Percent {
-  require 0 <= part <= all, all > 0
-
-  // It's within a half, and a half goes up.
-  claim (2 * result - 1) * all <= 200 * part < (2 * result + 1) * all
-
-  Int((200 * part + all) / (2 * all))
 }

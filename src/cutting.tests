@@ -12,7 +12,10 @@ fn turned_fit(tile: Str, lines: Str, degrees: F64) -> Fit {
     fixtures: room.fixtures.map(fixture => turned(fixture, degrees)),
   })
 
-  floor.fit(turned(tile.words().map(word => syntax.parse_point(word)), degrees))
+  corners = turned(tile.words().map(word => syntax.parse_point(word)), degrees)
+  fit = floor.fit(corners)
+  expect floor.leaves_out(corners) == (fit is :left_out)
+  fit
 }
 
 fn turned(corners: [Point], degrees: F64) -> List<Point> {

@@ -4,10 +4,10 @@ import cli
 import io
 import printf
 import ./count
-import ./cutting { Percent }
 import ./drawing
 import ./geometry { Point }
 import ./pattern
+import ./pieces { Percent }
 import ./room as rooms { Room }
 import ./syntax { Rejection }
 import ./tiling { Tiling }
