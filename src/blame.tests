@@ -1,5 +1,6 @@
 // What a gap's message says, on floors whose gaps aren't of one width.
 import vectors { vec2 }
+import ./geometry { Vector }
 import ./helpers { complaints, inset, laid, number_after }
 
 const fish_scale =

@@ -7,6 +7,7 @@ import ./joints { Stops }
 import ./lengths
 import ./miters
 import ./pattern { Pattern, Tile }
+import ./survey
 import ./syntax { Problem, Rejection }
 
 // How many cells one tile may reach across. The grid's integers need some bound.
@@ -86,18 +87,21 @@ fn size_problem(tile: Tile, cell: Cell, repeat_line: Int) -> Problem? {
 }
 
 fn find_overlap(pattern: Pattern, cell: Cell) -> Problem? {
-  blame.overlap(pattern, cell, try cell.find(:overlap, clearances(pattern)))
+  spot = try cell.find(:overlap, clearances(pattern))
+  blame.overlap(pattern, survey.overlap(pattern, cell, spot))
 }
 
 fn find_gap(pattern: Pattern, cell: Cell) -> Problem? {
   stops = miters.stops(pattern, cell)
-  blame.gap(pattern, cell, stops, try cell.find(:gap, grouted(pattern, stops)))
+  spot = try cell.find(:gap, grouted(pattern, stops))
+  blame.gap(pattern, survey.gap(pattern, cell, stops, spot))
 }
 
 // The long miters of sharp points could otherwise fill a hole of any size.
 fn find_hole(pattern: Pattern, cell: Cell) -> Problem? {
   if not has_sharp_corner(pattern) { return none }
-  blame.hole(pattern, cell, try cell.find(:gap, surroundings(pattern)))
+  spot = try cell.find(:gap, surroundings(pattern))
+  blame.hole(pattern, survey.hole(pattern, cell, spot))
 }
 
 // The claims above share these four with the code, so each says for itself that it leaves out no
