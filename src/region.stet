@@ -25,7 +25,8 @@ pub data Division { inside: List<Stretch> = [], outside: List<Stretch> = [] }
 // A change in depth, at a share of an edge's length.
 data Step { at: F64, change: Int }
 
-type Side = inner | outer
+// The strip that runs just to one side of an edge.
+type Strip = inner | outer
 
 // What's inside any outline and outside every hole. They all run clockwise, and may cross each
 // other.
@@ -41,7 +42,7 @@ pub fn Region.of(outlines: [List<Point>], holes: [List<Point>]) -> Region {
 // A point on the border may go either way.
 pub fn Region.has(self, point: Point) -> Bool {
   probe = Edge { from: point, to: point.plus(Point { x: 1, y: 0 }) }
-  @steps_along(probe, 0).sum(step => if step.at <= 0.0 { step.change } else { 0 }) > 0
+  @depth_beside(probe, :inner).sum(step => if step.at <= 0.0 { step.change } else { 0 }) > 0
 }
 
 // The parts of the edges that have the region on just their inner side. Where several lie along
@@ -52,9 +53,10 @@ pub fn Region.border(self) -> List<Stretch> {
     // The region can only carry on beyond an outline, and only within another one.
     may_carry_on = i < @outline_count and @outline_count > 1
     for edge in ring.edges {
-      stretches = divided(Stretch { edge }, @steps_along(edge, i)).inside
+      depth = @inner_depth_unless_retraced(edge, other_ring => other_ring < i)
+      stretches = divided(Stretch { edge }, depth).inside
       if may_carry_on {
-        beyond = @steps_along(edge, 0, :outer)
+        beyond = @depth_beside(edge, :outer)
         border.append(stretches.flat_map(stretch => divided(stretch, beyond).outside))
       } else {
         border.append(stretches)
@@ -67,45 +69,70 @@ pub fn Region.border(self) -> List<Stretch> {
 
 // Divides an edge by whether the region is on its inner side.
 pub fn Region.divide(self, edge: Edge) -> Division {
-  divided(Stretch { edge }, @steps_along(edge, 0))
+  divided(Stretch { edge }, @depth_beside(edge, :inner))
 }
 
-// The parts of a stretch that have the region on both sides.
+// The parts of a stretch that have the region on both sides, if it's a single outline such as a
+// tile. Where the region is on the inner side, it's on the outer side too, unless it ends right
+// there. That's where one of its own edges retraces the stretch.
 pub fn Region.surrounded(self, stretch: Stretch) -> List<Stretch> {
-  divided(stretch, @steps_along(stretch.edge, @rings.size)).inside
+  divided(stretch, @inner_depth_unless_retraced(stretch.edge, _ => true)).inside
 }
 
-// Steps that add up to the depth on one side of an edge. Each of the first `rivals` rings also
-// takes a hole's worth from it, wherever it runs along the edge in the same direction.
-fn Region.steps_along(self, edge: Edge, rivals: Size, side: Side = :inner) -> List<Step> {
+// Steps that add up to the depth in a strip beside an edge.
+fn Region.depth_beside(self, edge: Edge, strip: Strip) -> List<Step> {
   var steps = List<Step>()
-  @index.each_meeting(edge.bounds(), i => {
-    @rings[i].add_steps(edit steps, edge, side, if i < rivals { @outline_count } else { 0 })
+  @each_edge_in_line(edge, (ring, other) => {
+    if @rings[ring].step_at(other, edge, strip) is some(step) { steps.push(step) }
   })
 
   steps
 }
 
-// The steps are along the endless line through the edge.
-fn Ring.add_steps(self, edit steps: List<Step>, edge: Edge, side: Side, rivalry: Size) {
+// The same for the inner strip, but as if there were a hole wherever an edge of one of the chosen
+// rings retraces this one. They're chosen by their positions.
+fn Region.inner_depth_unless_retraced(self, edge: Edge, is_chosen: fn(Size) -> Bool) -> List<Step> {
+  var steps = List<Step>()
+  @each_edge_in_line(edge, (ring, other) => {
+    if @rings[ring].step_at(other, edge, :inner) is some(step) {
+      steps.push(step)
+    } else if is_chosen(ring) and retraced(edge, other) is some((from, to)) {
+      steps.push(Step { at: from, change: -@outline_count })
+      steps.push(Step { at: to, change: @outline_count })
+    }
+  })
+
+  steps
+}
+
+// Of the rings near an edge, visits each edge that may meet the endless line through it, with its
+// ring's position.
+fn Region.each_edge_in_line(self, edge: Edge, visit: fn(Size, Edge)) {
+  @index.each_meeting(edge.bounds(), position => {
+    ring = @rings[position]
+    ring.index.each_where(
+      bounds => edge.line_meets_bounds(bounds),
+      i => visit(position, ring.edges[i]),
+    )
+  })
+}
+
+// The step where one of the ring's edges crosses a strip along the endless line through `edge`.
+inline fn Ring.step_at(self, own: Edge, edge: Edge, strip: Strip) -> Step? {
   // A corner that's on the line is on the inner side of the outer strip.
-  least_inner = if side is :inner { 1 } else { 0 }
-  @index.each_where(
-    bounds => edge.line_meets_bounds(bounds),
-    i => {
-      other = @edges[i]
-      (from_side, to_side) = (edge.side_of(other.from), edge.side_of(other.to))
-      if (from_side >= least_inner) != (to_side >= least_inner) {
-        at = F64(other.side_of(edge.from)) / F64(to_side - from_side)
-        steps.push(Step { at, change: if from_side > to_side { @weight } else { -@weight } })
-      } else if rivalry > 0 and from_side == 0 and to_side == 0 {
-        (from, to) = (share_at(edge, other.from), share_at(edge, other.to))
-        if from < to {
-          steps.extend([Step { at: from, change: -rivalry }, Step { at: to, change: rivalry }])
-        }
-      }
-    },
-  )
+  least_inner = if strip is :inner { 1 } else { 0 }
+  (from_side, to_side) = (edge.side_of(own.from), edge.side_of(own.to))
+  if (from_side >= least_inner) == (to_side >= least_inner) { return none }
+  at = F64(own.side_of(edge.from)) / F64(to_side - from_side)
+  Step { at, change: if from_side > to_side { @weight } else { -@weight } }
+}
+
+// Where `other` starts and ends, as shares of the edge's length, if it retraces the edge: it lies
+// on the same line, and runs in the same direction.
+fn retraced(edge: Edge, other: Edge) -> (F64, F64)? {
+  if edge.side_of(other.from) != 0 or edge.side_of(other.to) != 0 { return none }
+  (from, to) = (share_at(edge, other.from), share_at(edge, other.to))
+  if from < to { (from, to) } else { none }
 }
 
 fn share_at(edge: Edge, point: Point) -> F64 {
