@@ -19,15 +19,15 @@ pub fn Overlay.of(corners: [Point], floor: Region, nearby: [Stretch]) -> Overlay
   from corners, floor
 
   tile = Region.of([corners], [])
-  sides = geometry.edges(corners).map(edge => floor.divide(edge))
-  Overlay {
-    corners,
-    cuts: rounded(nearby.flat_map(stretch => tile.surrounded(stretch))),
-    sides_on: sides.flat_map(side => rounded(side.inside)),
-    sides_off: sides.flat_map(side => rounded(side.outside)),
-    tile,
-    floor,
+  var cuts = List<Edge>(), sides_on = List<Edge>(), sides_off = List<Edge>()
+  for stretch in nearby { add_rounded(edit cuts, tile.surrounded(stretch)) }
+  for edge in geometry.edges(corners) {
+    side = floor.divide(edge)
+    add_rounded(edit sides_on, side.inside)
+    add_rounded(edit sides_off, side.outside)
   }
+
+  Overlay { corners, cuts, sides_on, sides_off, tile, floor }
 }
 
 pub fn Overlay.keeps(self, point: Point) -> Bool { @tile.has(point) and @floor.has(point) }
@@ -49,6 +49,8 @@ pub fn Overlay.kept_double_area(self) -> i128 {
 
 pub fn Overlay.is_outline_mostly_kept(self) -> Bool { length_of(@sides_on) > length_of(@sides_off) }
 
-fn rounded(stretches: [Stretch]) -> List<Edge> { stretches.map(stretch => stretch.rounded()) }
+fn add_rounded(edit edges: List<Edge>, stretches: [Stretch]) {
+  for stretch in stretches { edges.push(stretch.rounded()) }
+}
 
 fn length_of(edges: [Edge]) -> F64 { edges.sum(edge => edge.length()) }
