@@ -28,6 +28,11 @@ data Step { at: F64, change: Int }
 // The strip that runs just to one side of an edge.
 type Strip = inner | outer
 
+// How a ring's edge meets the endless line through another edge.
+type Contact =
+  | crossing(Step)  // It crosses the strip beside that line.
+  | in_line(Edge)   // It lies along the line.
+
 // What's inside any outline and outside every hole. They all run clockwise, and may cross each
 // other.
 pub fn Region.of(outlines: [List<Point>], holes: [List<Point>]) -> Region {
@@ -82,57 +87,52 @@ pub fn Region.surrounded(self, stretch: Stretch) -> List<Stretch> {
 // Steps that add up to the depth in a strip beside an edge.
 fn Region.depth_beside(self, edge: Edge, strip: Strip) -> List<Step> {
   var steps = List<Step>()
-  @each_edge_in_line(edge, (ring, other) => {
-    if @rings[ring].step_at(other, edge, strip) is some(step) { steps.push(step) }
+  @index.each_meeting(edge.bounds(), i => {
+    @rings[i].each_contact(edge, strip, contact => {
+      if contact is :crossing(step) { steps.push(step) }
+    })
   })
 
   steps
 }
 
-// The same for the inner strip, but as if there were a hole wherever an edge of one of the chosen
-// rings retraces this one. They're chosen by their positions.
+// The same for the inner strip, but as if there were a hole wherever one of the chosen rings
+// retraces the edge, by running along it in the same direction. They're chosen by their positions.
 fn Region.inner_depth_unless_retraced(self, edge: Edge, is_chosen: fn(Size) -> Bool) -> List<Step> {
   var steps = List<Step>()
-  @each_edge_in_line(edge, (ring, other) => {
-    if @rings[ring].step_at(other, edge, :inner) is some(step) {
-      steps.push(step)
-    } else if is_chosen(ring) and retraced(edge, other) is some((from, to)) {
-      steps.push(Step { at: from, change: -@outline_count })
-      steps.push(Step { at: to, change: @outline_count })
-    }
+  @index.each_meeting(edge.bounds(), i => {
+    @rings[i].each_contact(edge, :inner, contact => match contact {
+      :crossing(step) => steps.push(step)
+      :in_line(other) => if is_chosen(i) {
+        (from, to) = (share_at(edge, other.from), share_at(edge, other.to))
+        if from < to { steps.extend(@hole_between(from, to)) }
+      }
+    })
   })
 
   steps
 }
 
-// Of the rings near an edge, visits each edge that may meet the endless line through it, with its
-// ring's position.
-fn Region.each_edge_in_line(self, edge: Edge, visit: fn(Size, Edge)) {
-  @index.each_meeting(edge.bounds(), position => {
-    ring = @rings[position]
-    ring.index.each_where(
-      bounds => edge.line_meets_bounds(bounds),
-      i => visit(position, ring.edges[i]),
-    )
-  })
+fn Region.hole_between(self, from: F64, to: F64) -> [Step; 2] {
+  [Step { at: from, change: -@outline_count }, Step { at: to, change: @outline_count }]
 }
 
-// The step where one of the ring's edges crosses a strip along the endless line through `edge`.
-inline fn Ring.step_at(self, own: Edge, edge: Edge, strip: Strip) -> Step? {
+fn Ring.each_contact(self, edge: Edge, strip: Strip, visit: fn(Contact)) {
   // A corner that's on the line is on the inner side of the outer strip.
   least_inner = if strip is :inner { 1 } else { 0 }
-  (from_side, to_side) = (edge.side_of(own.from), edge.side_of(own.to))
-  if (from_side >= least_inner) == (to_side >= least_inner) { return none }
-  at = F64(own.side_of(edge.from)) / F64(to_side - from_side)
-  Step { at, change: if from_side > to_side { @weight } else { -@weight } }
-}
-
-// Where `other` starts and ends, as shares of the edge's length, if it retraces the edge: it lies
-// on the same line, and runs in the same direction.
-fn retraced(edge: Edge, other: Edge) -> (F64, F64)? {
-  if edge.side_of(other.from) != 0 or edge.side_of(other.to) != 0 { return none }
-  (from, to) = (share_at(edge, other.from), share_at(edge, other.to))
-  if from < to { (from, to) } else { none }
+  @index.each_where(
+    bounds => edge.line_meets_bounds(bounds),
+    i => {
+      other = @edges[i]
+      (from_side, to_side) = (edge.side_of(other.from), edge.side_of(other.to))
+      if (from_side >= least_inner) != (to_side >= least_inner) {
+        at = F64(other.side_of(edge.from)) / F64(to_side - from_side)
+        visit(:crossing(Step { at, change: if from_side > to_side { @weight } else { -@weight } }))
+      } else if from_side == 0 and to_side == 0 {
+        visit(:in_line(other))
+      }
+    },
+  )
 }
 
 fn share_at(edge: Edge, point: Point) -> F64 {
