@@ -8,17 +8,21 @@ const square_miter = 1.5
 // A side never goes on around a bend of 45°.
 const widest_bend = pi / 4.0
 
-// A corner along a side, and how far along it is.
-type Station { bend: Bend, length: F64 }
+// A corner along a side, how far along it is, and how far the side has turned once it's past it.
+type Station { bend: Bend, length: F64, turned: F64 }
 
 // The outline that a tile's grout follows. It runs straight across the narrow notches beside teeth,
 // so that a fine row gets half a joint from the line of its tips.
 fn rim(corners: [Point], joint: Int) -> List<Bend> {
   all = with_teeth(bends(corners), joint)
   if all.all(bend => bend.kind is :plain) { return all }
+  rejoined(without_notches(all, joint))
+}
 
+// Chooses the corners that the rim keeps. Their bends still have the tile's own edges.
+fn without_notches(all: [Bend], joint: Int) -> List<Bend> {
   // The leftmost corner can't be in a notch.
-  first = corners.find_min_by(corner => (corner.x, corner.y)) else panic("a tile has corners")
+  first = all.find_min_by(bend => (bend.place().x, bend.place().y)) else panic("a tile has corners")
   ring = all[first..] + all[..first + 1]
   var kept = List<Bend>(), at = 0
   while at < all.size {
@@ -26,6 +30,11 @@ fn rim(corners: [Point], joint: Int) -> List<Bend> {
     at += steps_to_next(ring[at..], joint)
   }
 
+  kept
+}
+
+// Rebuilds the bends of the corners that were kept, so that each leads straight to the next.
+fn rejoined(kept: [Bend]) -> List<Bend> {
   var outline = List<Bend>()
   for i, across in bends(kept.map(bend => bend.place())) {
     own = kept[i]
@@ -126,20 +135,20 @@ fn is_tooth(all: [Bend], point: Bend, joint: Int) -> Bool {
   half_joint = half_joint_of(joint)
   [1, -1].all(step => is_side_short(all, point, step, joint))
     or point.miter_ratio() > square_miter
-      and [1, -1].all(step => is_side_buried(all, point.corner, step, half_joint))
+      and [1, -1].all(step => is_side_buried(all, point, step, half_joint))
 }
 
 // Whether a side comes to an inside corner before it can face a neighbor's side across the joint.
 fn is_side_short(all: [Bend], point: Bend, step: Int, joint: Int) -> Bool {
   // A blunt point's inside corners are shallow too, so a slight bend has to be less than the point.
   slight = min(widest_bend, 0.75 * point.turn())
-  side = side_from(all, point, step, slight)
+  side = nearly_straight_side(all, point, step, slight)
   if side.any(station => station.is_too_soon(station.bend.turn(), joint)) { return true }
 
   // Bends may have made the corner shallower than it would be between straight sides.
   end = side[side.size - 1]
   if end.bend.turn() >= 0.0 { return false }
-  next = side_from(all, end.bend, step, slight)
+  next = nearly_straight_side(all, end.bend, step, slight)
   opposite = next.first_where(station => station.length >= end.length) else next[next.size - 1]
   corner = end.bend.place()
   turn = corner.minus(point.place()).angle_to(opposite.bend.place().minus(corner))
@@ -151,32 +160,31 @@ fn Station.is_too_soon(self, turn: F64, joint: Int) -> Bool {
   @length + margin < F64(joint) * (-turn / 2.0).tan()
 }
 
-// The corners along a side, up to the one where it has turned by more than a slight bend.
-fn side_from(all: [Bend], start: Bend, step: Int, slight: F64) -> List<Station> {
+// This side ends once it has turned by `slight` in all, or at any one corner that turns as far.
+fn nearly_straight_side(all: [Bend], start: Bend, step: Int, slight: F64) -> List<Station> {
+  side_from(all, start, step, end => max(end.turned.abs(), end.bend.turn().abs()) >= slight)
+}
+
+// This side only ends once it has turned by 45° in all, so it goes on past a sharper corner that
+// undoes an earlier bend. It's buried if it ends at an inside corner, and the half joint from
+// beyond that reaches the point.
+fn is_side_buried(all: [Bend], point: Bend, step: Int, half_joint: F64) -> Bool {
+  side = side_from(all, point, step, end => end.turned.abs() >= widest_bend)
+  end = side[side.size - 1]
+  end.turned <= -widest_bend and end.length < half_joint * max(1.0, (-end.bend.turn() / 2.0).tan())
+}
+
+// The corners along a side, up to the one that ends it. If none does, that's all the tile's others.
+fn side_from(all: [Bend], start: Bend, step: Int, is_end: fn(Station) -> Bool) -> List<Station> {
   var side = List<Station>(), length = 0.0, turned = 0.0
   for count in 1..all.size {
     bend = all[(start.corner + step * count).floor_mod(all.size)]
     length += (if step > 0 { bend.before } else { bend.after }).length()
     turned += bend.turn()
-    side.push(Station { bend, length })
-    if max(turned.abs(), bend.turn().abs()) >= slight { break }
+    station = Station { bend, length, turned }
+    side.push(station)
+    if is_end(station) { break }
   }
 
   side
-}
-
-// Follows a side until it has turned by 45°. It's buried if that turn is an inside corner, and the
-// half joint from beyond it reaches the point.
-fn is_side_buried(all: [Bend], corner: Size, step: Int, half_joint: F64) -> Bool {
-  var length = 0.0, turned = 0.0
-  for count in 1..all.size {
-    bend = all[(corner + step * count).floor_mod(all.size)]
-    length += (if step > 0 { bend.before } else { bend.after }).length()
-    turned += bend.turn()
-    if turned.abs() >= widest_bend {
-      return turned < 0.0 and length < half_joint * max(1.0, (-bend.turn() / 2.0).tan())
-    }
-  }
-
-  false
 }
