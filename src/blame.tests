@@ -1,7 +1,7 @@
 // What a gap's message says, on floors whose gaps aren't of one width.
 import vectors { vec2 }
 import ./geometry { Vector }
-import ./helpers { complaints, inset, laid, number_after }
+import ./helpers { complaints, inset, laid, number_after, point_after }
 
 const fish_scale =
   "joint 3; repeat 100,0 50,50; shape scale -48.360,-1.346 -47.561,-9.460 -44.801,-18.557 "
@@ -16,8 +16,8 @@ test "a gap that tapers to a hairline isn't called one" {
   expect complaints(fish_scale) is [only]
     and only.starts_with("4: gap near ")
     and 0.6 <= number_after(only, "about ") <= 1.25
-    and number_after(only, "near ").abs() < 1.0
-    and (number_after(only, ",") - 44.0).abs() < 3.0
+    and point_after(only, "near ").x.abs() < 1.0
+    and (point_after(only, "near ").y - 44.0).abs() < 3.0
 }
 
 // The model knows each tile's share of the floor, which is convex, and measures from those alone.
@@ -88,13 +88,6 @@ fn Model.expect_true_of(self, found: Str, degrees: u8, probes: [Vector]) {
   })
 
   expect named.all(((tile, _)) => @distance_to(tile, spot) <= 2.0 * width + 0.01)
-}
-
-// Turns the point back, with the floor.
-fn point_after(text: Str, label: Str, degrees: u8) -> Vector {
-  rest = text.cut_text(label).1 else panic("the message has that word")
-  point = vec2(number_after(text, label), number_after(rest, ","))
-  geometry.rotated(point, -F64(degrees).to_radians())
 }
 
 // Each tile that a message names, and its shift.

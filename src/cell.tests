@@ -1,8 +1,7 @@
+import ./helpers { point }
 import ./joints
 
 type Small = Int where -30 <= it <= 30
-
-fn point(x: Int, y: Int) -> Point { Point { x, y }.times(lengths.millimeter) }
 
 fn is_made_of(shift: Point, first: Point, second: Point) -> Bool {
   area = first.cross(second)

@@ -2,7 +2,7 @@
 import random
 import vectors { vec2 }
 import ./geometry { Vector }
-import ./helpers { complaints, flaws, inset, laid }
+import ./helpers { complaints, counted_flaws, flaws, inset, laid }
 
 // A 100 mm square on line 4, with these corners added along its top edge.
 fn notched(joint: F64, notch: Str) -> Text {
@@ -255,13 +255,6 @@ fn Comb.borders_a_gap(self, layers: [Int]) -> Bool {
       across => [-1, 0, 1].any(down => layers[index_in_cell(x + across, y + down)] == 0)
     )
   })
-}
-
-fn counted_flaws(layers: [Int]) -> Text {
-  var found = List<Text>()
-  if layers.any(count => count > 1) { found.push("overlap") }
-  if layers.has(0) { found.push("gap") }
-  found.join(" ")
 }
 
 // Leaning the paper makes the corners sharp and blunt, inside and out.

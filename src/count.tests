@@ -1,6 +1,6 @@
 import graph
 import ./geometry { Bounds, Point }
-import ./helpers { number_after }
+import ./helpers { point_after }
 import ./room as rooms
 import ./tiling { check }
 
@@ -15,6 +15,22 @@ const squares = """
   repeat 103,0 0,103
   shape square 0,0 100,0 100,100 0,100
   tile square at 0,0 color white
+  """
+
+const octagons = """
+  joint 4
+  repeat 204,0 0,204
+  shape octagon 55,0 145,0 200,55 200,145 145,200 55,200 0,145 0,55
+  shape dot 53.343,0 0,53.343 -53.343,0 0,-53.343
+  tile octagon at 0,0 color #f3ecdc
+  tile dot at 202,202 color #1f4e5f
+  """
+
+const bricks = """
+  joint 4
+  repeat 204,0 102,104
+  shape brick 0,0 200,0 200,100 0,100
+  tile brick at 0,0 color tan
   """
 
 test "a strip along a wall is a row of slivers" {
@@ -67,17 +83,9 @@ test "a tile that's pierced or split is one cut tile" {
 }
 
 test "slivers go from top to bottom, and their boxes reach their tips" {
-  tiles = """
-    joint 4
-    repeat 204,0 0,204
-    shape octagon 55,0 145,0 200,55 200,145 145,200 55,200 0,145 0,55
-    shape dot 53.343,0 0,53.343 -53.343,0 0,-53.343
-    tile octagon at 0,0 color #f3ecdc
-    tile dot at 202,202 color #1f4e5f
-    """
   hall = "walls -2,-2 406,-2 406,202 -2,202"
 
-  expect counted(tiles, hall, 26) == """
+  expect counted(octagons, hall, 26) == """
     octagon #f3ecdc: 2 whole, 0 cut
     dot #1f4e5f: 0 whole, 6 cut
     total: 2 whole, 6 cut
@@ -89,18 +97,12 @@ test "slivers go from top to bottom, and their boxes reach their tips" {
 }
 
 test "the start turns the pattern clockwise and moves it" {
-  tiles = """
-    joint 4
-    repeat 204,0 102,104
-    shape brick 0,0 200,0 200,100 0,100
-    tile brick at 0,0 color tan
-    """
   hall = """
     walls 1000,500 1230,500 1230,704 1000,704
     start 1100,500 turn 90
     """
 
-  expect counted(tiles, hall, 50) == """
+  expect counted(bricks, hall, 50) == """
     brick #d2b48c: 1 whole, 3 cut
     total: 1 whole, 3 cut
     sliver: brick #d2b48c, 49% left, from 1104,500 to 1204,598
@@ -124,17 +126,9 @@ test "a sliver's rounded percentage is under the limit" {
 }
 
 test "a kind with no tiles on the floor still has its line" {
-  tiles = """
-    joint 4
-    repeat 204,0 0,204
-    shape octagon 55,0 145,0 200,55 200,145 145,200 55,200 0,145 0,55
-    shape dot 53.343,0 0,53.343 -53.343,0 0,-53.343
-    tile octagon at 0,0 color #f3ecdc
-    tile dot at 202,202 color #1f4e5f
-    """
   hall = "walls 60,60 70,60 70,70 60,70"
 
-  expect counted(tiles, hall) == """
+  expect counted(octagons, hall) == """
     octagon #f3ecdc: 0 whole, 1 cut
     dot #1f4e5f: 0 whole, 0 cut
     total: 0 whole, 1 cut
@@ -227,19 +221,13 @@ test "a fixture applies to every area, and an area with no tiles still has its l
 }
 
 test "the areas share the start" {
-  tiles = """
-    joint 4
-    repeat 204,0 102,104
-    shape brick 0,0 200,0 200,100 0,100
-    tile brick at 0,0 color tan
-    """
   flat = """
     walls 1000,500 1230,500 1230,704 1000,704
     start 1100,500 turn 90
     walls -40,-112 60,-112 60,130 -40,130
     """
 
-  expect counted(tiles, flat, 50) == """
+  expect counted(bricks, flat, 50) == """
     brick #d2b48c: 2 whole, 4 cut
     area 1: 1 whole, 3 cut
     area 2: 1 whole, 1 cut
@@ -444,9 +432,7 @@ fn Ruling.pieces(self) -> List<Piece> {
 }
 
 fn is_near(line: Str, label: Str, point: Point) -> Bool {
-  rest = line.cut_text(label).1 else panic("a sliver's line has both corners")
-  (number_after(line, label) - F64(point.x) / 1e6).abs() < 0.03
-    and (number_after(rest, ",") - F64(point.y) / 1e6).abs() < 0.03
+  (point_after(line, label) - point.vector().scale(1e-6)).max_abs_component() < 0.03
 }
 
 test "every piece under the limit is listed once, whatever else is left of its tile" (

@@ -1,4 +1,5 @@
 import ./count
+import ./helpers { point }
 import ./pattern
 import ./room as rooms
 import ./tiling { check }
@@ -21,7 +22,7 @@ test "every tile in the patch is drawn once" (
     """))
 
   var drawn = List<Text>()
-  draw(bricks, Point { x: width, y: height }.times(lengths.millimeter), line => {
+  draw(bricks, point(width, height), line => {
     if line.text().starts_with("<polygon") { drawn.push(line.text()) }
   })
 
@@ -40,7 +41,6 @@ test "every tile in the patch is drawn once" (
 type Lean = Int where -3 <= it <= 3
 type Moves = [(Lean, Lean); 4]
 
-fn point(x: Int, y: Int) -> Point { Point { x, y }.times(lengths.millimeter) }
 fn listed(corners: [Point]) -> Text { corners.map(corner => "{corner}").join(" ") }
 
 // A concave tile and three triangles, which fill the parallelogram of 12,3 and -3,9.

@@ -1,9 +1,8 @@
 import ./geometry { Bounds }
+import ./helpers { point }
 import ./lengths { millimeter }
 
-fn point(x: Int, y: Int, degrees: u8) -> Point {
-  Point { x, y }.times(millimeter).turned(F64(degrees))
-}
+fn turned_point(x: Int, y: Int, degrees: u8) -> Point { point(x, y).turned(F64(degrees)) }
 
 // Nine cells, each 2 mm square, have twelve sides between them.
 fn sides() -> List<(Int, Int)> {
@@ -13,8 +12,8 @@ fn sides() -> List<(Int, Int)> {
 
 fn barrier_between(first: Int, second: Int, degrees: u8) -> Edge {
   Edge {
-    from: point(second % 3 * 2, second / 3 * 2, degrees),
-    to: point(first % 3 * 2 + 2, first / 3 * 2 + 2, degrees),
+    from: turned_point(second % 3 * 2, second / 3 * 2, degrees),
+    to: turned_point(first % 3 * 2 + 2, first / 3 * 2 + 2, degrees),
   }
 }
 
@@ -28,9 +27,10 @@ test "cells are in one group if there's a way between them" (is_shut: [Bool; 12]
     }
   }
 
-  square = Bounds { low: geometry.origin, high: point(6, 6, 0) }.corners()
-  middles = List.filled_by(9, cell => point(cell % 3 * 2 + 1, cell / 3 * 2 + 1, degrees))
-  strays = barriers.map(barrier => barrier.from) + [point(7, 3, degrees), point(3, -1, degrees)]
+  square = Bounds { low: geometry.origin, high: point(6, 6) }.corners()
+  middles = List.filled_by(9, cell => turned_point(cell % 3 * 2 + 1, cell / 3 * 2 + 1, degrees))
+  strays = barriers.map(barrier => barrier.from)
+    + [turned_point(7, 3, degrees), turned_point(3, -1, degrees)]
   groups = groups_of(middles + strays, square.map(corner => corner.turned(F64(degrees))), barriers)
 
   expect groups.flat_map(group => group.points).sorted() == List.filled_by(9, cell => cell)

@@ -1,20 +1,49 @@
-// What the tests of whole patterns share. The lines of a pattern are separated by semicolons here.
+// What the tests of several modules share.
 import vectors { vec2 }
-import ./geometry { Vector }
+import ./geometry { Point, Vector }
+import ./lengths
 import ./pattern
+import ./room
+import ./syntax { Rejection }
 import ./tiling
 
-pub fn complaints(source: Str) -> List<Text> {
-  _ = tiling.check(pattern.parse(source.replace(";", "\n"))) catch e {
+// In millimeters.
+pub fn point(x: Int, y: Int) -> Point { Point { x, y }.times(lengths.millimeter) }
+
+// Each problem that an attempt is rejected for, after its line's number.
+fn problems_of(attempt: fn() fails Rejection) -> List<Text> {
+  attempt() catch e {
     return e.problems.map(problem => "{problem.line}: {problem.message}")
   }
 
   []
 }
 
+// These two only read a file.
+pub fn bad_pattern_lines(source: [u8]) -> List<Text> {
+  problems_of(() => { _ = pattern.parse(source) })
+}
+
+pub fn bad_room_lines(source: [u8]) -> List<Text> {
+  problems_of(() => { _ = room.parse(source) })
+}
+
+// This is the whole check, of a pattern whose lines are separated by semicolons.
+pub fn complaints(source: Str) -> List<Text> {
+  problems_of(() => { _ = tiling.check(pattern.parse(source.replace(";", "\n"))) })
+}
+
 // The first word of each complaint.
 pub fn flaws(source: Str) -> Text {
   complaints(source).map(text => Text(text.words().list()[1])).join(" ")
+}
+
+// What `flaws` should give, from how often a model covers each square of a cell.
+pub fn counted_flaws(layers: [Int]) -> Text {
+  var found = List<Text>()
+  if layers.any(count => count > 1) { found.push("overlap") }
+  if layers.has(0) { found.push("gap") }
+  found.join(" ")
 }
 
 // Moves each edge of a clockwise outline inward. This makes a tile from its share of the floor.
@@ -45,4 +74,11 @@ fn written(points: [Vector], degrees: u8) -> Text {
 pub fn number_after(text: Str, label: Str) -> F64 {
   rest = text.cut_text(label).1 else panic("the message has that word")
   rest.split_in(ascii_set(" ,:")).first()?.to_float() else panic("a number follows it")
+}
+
+// In millimeters. If the floor was turned, this turns the point back.
+pub fn point_after(text: Str, label: Str, degrees: u8 = 0) -> Vector {
+  rest = text.cut_text(label).1 else panic("the message has that word")
+  place = vec2(number_after(text, label), number_after(rest, ","))
+  geometry.rotated(place, -F64(degrees).to_radians())
 }

@@ -1,9 +1,8 @@
 import ./geometry { Bounds }
+import ./helpers { point }
 import ./slicing
 
-fn polygon(corners: [(Int, Int)]) -> List<Point> {
-  corners.map(((x, y)) => Point { x, y }.times(lengths.millimeter))
-}
+fn polygon(corners: [(Int, Int)]) -> List<Point> { corners.map(((x, y)) => point(x, y)) }
 
 const square = polygon([(0, 0), (10, 0), (10, 10), (0, 10)])
 const joint_width = 2 * lengths.millimeter
@@ -20,8 +19,8 @@ test "the tolerance is allowed both ways, even with no joint" {
 }
 
 test "the clearance keeps its distance around a corner" {
-  for point in clearance(square, joint_width) {
-    expect square.any(corner => (point.minus(corner).vector().length() - 994_990.0).abs() < 1.0)
+  for place in clearance(square, joint_width) {
+    expect square.any(corner => (place.minus(corner).vector().length() - 994_990.0).abs() < 1.0)
   }
 }
 

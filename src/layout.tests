@@ -1,4 +1,4 @@
-import ./lengths
+import ./helpers { point }
 import ./pattern
 import ./room as rooms
 import ./tiling { check }
@@ -7,8 +7,6 @@ type Place = Int where -30 <= it <= 30
 type Lean = Int where -3 <= it <= 3
 type Far = Int where -20_000 <= it <= 20_000
 type Degrees = Int where -360 <= it <= 360
-
-fn point(x: Int, y: Int) -> Point { Point { x, y }.times(lengths.millimeter) }
 
 // A concave tile and a triangle, which fill the parallelogram of these two vectors.
 const first = point(12, 3)

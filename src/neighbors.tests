@@ -1,12 +1,8 @@
 import colors
-import ./lengths
+import ./helpers { point }
 
 type Small = Int where -12 <= it <= 12
 type Few<T> = List<T> where it.size <= 6
-
-fn point(at: (Small, Small)) -> geometry.Point {
-  geometry.Point { x: at.0, y: at.1 }.times(lengths.millimeter)
-}
 
 fn touches(edge: Edge, region: Bounds) -> Bool {
   Bounds.around([edge.from]).meets(region)
@@ -18,13 +14,18 @@ test "every edge that touches a region is found, and none that's far off" (
   diagonals: Few<[(Small, Small); 2]>,
   stagger: Small,
 ) {
-  (first, second) = (point((11, 1)), point((stagger, 12)))
+  (first, second) = (point(11, 1), point(stagger, 12))
   cell = Cell.spanned_by(first, second) else panic("they aren't parallel")
   tiles = triangles.map(corners => {
-    Tile { line: 1, shape: "t", corners: corners.map(point), color: colors.rgb(0, 0, 0) }
+    Tile {
+      line: 1,
+      shape: "t",
+      corners: corners.map(((x, y)) => point(x, y)),
+      color: colors.rgb(0, 0, 0),
+    }
   })
 
-  regions = diagonals.map(ends => Bounds.around(ends.map(point)))
+  regions = diagonals.map(ends => Bounds.around(ends.map(((x, y)) => point(x, y))))
   var found = Set<(Size, Edge)>()
   each_edge_near(cell, tiles, regions, (index, edge) => { _ = found.add((index, edge)) })
 

@@ -1,3 +1,5 @@
+import ./helpers { bad_pattern_lines, point }
+
 const sample = """
   joint 2.5  // a comment
   repeat 100,0 0,100
@@ -5,16 +7,6 @@ const sample = """
   shape wedge 0,0 0,10 20,0
   tile wedge at 5,5 turn 90 color #f80
   """
-
-fn point(x: Int, y: Int) -> Point { Point { x, y }.times(lengths.millimeter) }
-
-fn complaints(source: [u8]) -> List<Text> {
-  _ = parse(source) catch e {
-    return e.problems.map(found => "{found.line}: {found.message}")
-  }
-
-  []
-}
 
 test "a shape is made clockwise, turned and then moved" {
   corners: List<Point> = [point(5, 25), point(-5, 5), point(5, 5)]
@@ -51,23 +43,24 @@ test "each mistake is reported at its line" {
     ("tile wedge at 0,0 turn 361 color red", "`361` isn't a number of degrees from -360 to 360"),
   )
 
-  expect complaints("{sample}\n{line}\n") == ["6: {message}"]
+  expect bad_pattern_lines("{sample}\n{line}\n") == ["6: {message}"]
 }
 
-expect complaints(concat([sample.bytes, [10, 0xff]])) == ["6: the line isn't UTF-8 text"]
+expect bad_pattern_lines(concat([sample.bytes, [10, 0xff]])) == ["6: the line isn't UTF-8 text"]
 
 test "all bad lines are reported, but a bad shape's tiles aren't blamed" {
-  expect complaints(sample.replace("2.5", "-1").replace("20,0", "0,10"))
+  expect bad_pattern_lines(sample.replace("2.5", "-1").replace("20,0", "0,10"))
     == ["1: the joint can't be negative", "4: the corner 0,10 is given twice"]
 }
 
 test "a shape with too few corners doesn't get its tiles blamed" {
-  expect complaints(sample.replace(" 20,0", "")) == ["4: expected `shape NAME X,Y X,Y X,Y ...`"]
+  expect bad_pattern_lines(sample.replace(" 20,0", ""))
+    == ["4: expected `shape NAME X,Y X,Y X,Y ...`"]
 }
 
 test "a line that isn't UTF-8 isn't also said to be missing" {
   (before, after) = sample.cut_text("a comment")
-  expect complaints(concat([before.bytes, [0xb1], (after else "").bytes]))
+  expect bad_pattern_lines(concat([before.bytes, [0xb1], (after else "").bytes]))
     == ["1: the line isn't UTF-8 text"]
 }
 
@@ -80,12 +73,12 @@ test "however a line goes on after its keyword and name, no other line is blamed
   words = sample.lines()[line - 1].words().list()
   kept = words.first_items(opening_words + Int(words_kept) % words.size)
   lines[line - 1] = concat([kept.join(" "), " ", tail.filter(byte => byte is not ('\n' | '\r'))])
-  found = complaints(lines.join("\n"))
+  found = bad_pattern_lines(lines.join("\n"))
   expect found.size <= 1 and found.all(complaint => complaint.starts_with("{line}: "))
 }
 
 test "an empty file lacks three lines" {
-  expect complaints("") == [
+  expect bad_pattern_lines("") == [
     "1: the file ends with no `joint WIDTH` line",
     "1: the file ends with no `repeat X,Y X,Y` line",
     "1: the file ends with no `tile SHAPE at X,Y [turn DEGREES] color COLOR` line",

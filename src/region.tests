@@ -1,12 +1,11 @@
 import ./geometry { Vector }
+import ./helpers { point }
 import ./lengths
 
 // On so small a grid, edges often lie along each other, and corners on edges.
 type Coordinate = Int where 0 <= it <= 4
 type Triangle = [(Coordinate, Coordinate); 3]
 type Triangles = List<Triangle> where it.size <= 5
-
-fn point(x: Int, y: Int) -> Point { Point { x, y }.times(lengths.millimeter) }
 
 fn outline_of(triangle: Triangle) -> List<Point>? {
   corners = triangle.map(((x, y)) => point(x, y))

@@ -1,4 +1,4 @@
-import ./lengths
+import ./helpers { bad_room_lines, point }
 
 const sample = """
   fixture 1,1 2,1 1,2  // a comment
@@ -7,16 +7,6 @@ const sample = """
   walls 0,0 0,10 20,0
   fixture 50,50 60,50 50,60
   """
-
-fn point(x: Int, y: Int) -> Point { Point { x, y }.times(lengths.millimeter) }
-
-fn complaints(source: [u8]) -> List<Text> {
-  _ = parse(source) catch e {
-    return e.problems.map(found => "{found.line}: {found.message}")
-  }
-
-  []
-}
 
 test "the lines come in any order, and outlines are made clockwise" {
   expect parse(sample) == Room {
@@ -45,18 +35,18 @@ test "each mistake in a room is reported at its line" {
     ("fixture 0,0 2,2 2,0 0,2", "the edge from 0,0 to 2,2 runs into the one from 2,0 to 0,2"),
   )
 
-  expect complaints("{sample}\n{line}\n") == ["6: {message}"]
+  expect bad_room_lines("{sample}\n{line}\n") == ["6: {message}"]
 }
 
 test "every bad line of a room is reported, and bad walls aren't also said to be missing" {
-  expect complaints("start 0,0 turn 361\nwalls 0,0 1,0") == [
+  expect bad_room_lines("start 0,0 turn 361\nwalls 0,0 1,0") == [
     "1: `361` isn't a number of degrees from -360 to 360",
     "2: expected `walls X,Y X,Y X,Y ...`",
   ]
 }
 
 test "missing walls are reported at the last line" {
-  expect complaints("start 0,0 turn\n// nothing") == [
+  expect bad_room_lines("start 0,0 turn\n// nothing") == [
     "1: expected `start X,Y [turn DEGREES]`",
     "2: the file ends with no `walls X,Y X,Y X,Y ...` line",
   ]
@@ -68,6 +58,6 @@ test "each walls line is an area, in the order of the lines" {
 }
 
 test "every bad walls line is reported, even among good ones" {
-  expect complaints("walls 0,0 1,0 7\nwalls 0,0 1,0 0,1\nwalls 0,0 1,0 0,1 0,0")
+  expect bad_room_lines("walls 0,0 1,0 7\nwalls 0,0 1,0 0,1\nwalls 0,0 1,0 0,1 0,0")
     == ["1: `7` isn't a point, such as 10,20", "3: the corner 0,0 is given twice"]
 }

@@ -1,7 +1,7 @@
 import random
 import vectors { vec2 }
 import ./geometry { Vector }
-import ./helpers { complaints, flaws, inset, laid, number_after }
+import ./helpers { complaints, counted_flaws, flaws, inset, laid, number_after, point_after }
 
 // A 100 mm square on line 4.
 fn grid(joint: Str, repeat: Str) -> Text {
@@ -152,8 +152,7 @@ test "a gap's place, width and tiles are its own, whatever rounding has left els
   expect named.has(culprit) and named.all(i => brick_distance(shares[i], bare) < 0.01)
   expect (number_after(found, "about ") - depth - F64(hairline) / 1000.0).abs() < 0.0015
 
-  place = vec2(number_after(found, "near "), number_after(found, ","))
-  spot = geometry.rotated(place, -F64(degrees).to_radians())
+  spot = point_after(found, "near ", degrees)
   expect brick_distance([spot; 4], bare) < 0.01
 }
 
@@ -282,7 +281,7 @@ fn cut_up(block: Block, edit rng: random.Rng) -> List<Block> {
   }
 }
 
-fn counted_flaws(blocks: [Block], stagger: Int) -> Text {
+fn layers_of(blocks: [Block], stagger: Int) -> List<Int> {
   var layers = List.filled(paper_width * paper_height, 0)
   for block in blocks {
     for y in block.y..block.y + block.height {
@@ -293,10 +292,7 @@ fn counted_flaws(blocks: [Block], stagger: Int) -> Text {
     }
   }
 
-  var found = List<Text>()
-  if layers.any(count => count > 1) { found.push("overlap") }
-  if layers.has(0) { found.push("gap") }
-  found.join(" ")
+  layers
 }
 
 type Mistake = nothing | moved | widened | doubled | dropped
@@ -336,7 +332,7 @@ test "the verdict matches counting squares" (
     source += "; tile b{i} at {place} turn {degrees} color red"
   }
 
-  expect flaws(source) == counted_flaws(blocks, stagger)
+  expect flaws(source) == counted_flaws(layers_of(blocks, stagger))
 }
 
 fn on_paper(x: Int, y: Int, degrees: u8) -> Text {
