@@ -46,6 +46,11 @@ pub fn counted_flaws(layers: [Int]) -> Text {
   found.join(" ")
 }
 
+// A 100 mm square on line 4.
+pub fn grid(joint: Str, repeat: Str) -> Text {
+  "joint {joint}; repeat {repeat}; shape square 0,0 100,0 100,100 0,100; tile square at 0,0 color red"
+}
+
 // Moves each edge of a clockwise outline inward. This makes a tile from its share of the floor.
 pub fn inset(corners: [Vector], distance: F64) -> List<Vector> {
   List.filled_by(corners.size, i => {

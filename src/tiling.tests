@@ -1,12 +1,8 @@
+// The check's verdicts. What a gap's message says is in blame.tests, and teeth are in teeth.tests.
 import random
 import vectors { vec2 }
 import ./geometry { Vector }
-import ./helpers { complaints, counted_flaws, flaws, inset, laid, number_after, point_after }
-
-// A 100 mm square on line 4.
-fn grid(joint: Str, repeat: Str) -> Text {
-  "joint {joint}; repeat {repeat}; shape square 0,0 100,0 100,100 0,100; tile square at 0,0 color red"
-}
+import ./helpers { complaints, counted_flaws, flaws, grid, inset, laid }
 
 test "a grid passes, however its repeat is written" {
   repeat = each("103,0 0,103", "0,-103 -103,0", "103,0 51.5,103", "103,103 927000,927103")
@@ -18,13 +14,6 @@ test "the tolerance is 0.01 mm each way" {
   (error, expected) = each((0.01, ""), (-0.01, ""), (0.011, "gap"), (-0.011, "overlap"))
   expect flaws(grid(joint, "{pitch + error},0 0,{pitch}")) == expected
   expect flaws(grid(joint, "{pitch},0 0,{pitch + error}")) == expected
-}
-
-test "a joint that's too wide isn't grout" {
-  expect complaints(grid("3", "104,0 0,103")) == [
-    "4: gap near 102,51.5: the 3 mm joint leaves about 1 mm of bare floor beside square (line 4) "
-      + "and square (line 4, shifted by 104,0); the repeat is on line 2",
-  ]
 }
 
 test "a joint that's too narrow is an overlap" {
@@ -62,98 +51,6 @@ test "a chip that lies on a faraway copy is named" {
 test "clipped corners leave a hole that isn't grout" {
   octagon = "shape o 1,0 99,0 100,1 100,99 99,100 1,100 0,99 0,1; tile o at 0,0 color red"
   expect flaws("joint 3; repeat 103,0 0,103; {octagon}") == "gap"
-}
-
-test "a missing tile is pointed out by the tiles around it" {
-  var source = "joint 2; repeat 30,0 0,30; shape s 0,0 8,0 8,8 0,8"
-  for i in 0..9 {
-    source += if i == 4 { ";" } else { "; tile s at {i % 3 * 10},{i / 3 * 10} color red" }
-  }
-
-  expect complaints(source) == [
-    "5: gap near 14,14: the 2 mm joint leaves about 10 mm of bare floor beside "
-      + "s (line 5), s (line 7), s (line 9) and s (line 11)",
-  ]
-}
-
-// Four rows of four bricks on a 50 by 30 mm pitch, each smaller than it should be by `hairline`.
-fn bricks(joint: F64, stagger: F64, hairline: F64) -> List<List<Vector>> {
-  List.filled_by(16, i => {
-    place = vec2(50.0 * F64(i % 4) + stagger * F64(i / 4 % 2), 30.0 * F64(i / 4))
-    share = [vec2(0.0, 0.0), vec2(50.0, 0.0), vec2(50.0, 30.0), vec2(0.0, 30.0)]
-    inset(share.map(corner => place + corner), (joint + hairline) / 2.0)
-  })
-}
-
-const brick_repeat = [vec2(200.0, 0.0), vec2(0.0, 120.0)]
-
-test "a gap is blamed on its own tiles, though a hairline leads away from it" {
-  var tiles = bricks(3.0, 25.0, 0.008)
-  for corner in [2, 3] { tiles[6][corner].y -= 1.0 }
-  expect complaints(laid(3.0, brick_repeat, tiles, 0)) is [only]
-    and only.contains("about 1.008 mm of bare floor")
-    and only.contains("t6 (line 16)")
-}
-
-test "a gap on the diagonal is measured across, and not along" {
-  var tiles = bricks(1.0, 25.0, 0.0)
-  for corner in [2, 3] { tiles[1][corner].y -= 1.0 }
-  expect complaints(laid(1.0, brick_repeat, tiles, 45)) is [only]
-    and only.contains("about 1 mm of bare floor")
-}
-
-test "a gap that turns a corner is measured across one of its arms" (degrees: u8) {
-  set_time_limit(120s)
-  var tiles = bricks(0.0, 0.0, 0.0)
-  tiles[0][1] += vec2(-0.05, 0.05)
-  expect complaints(laid(0.0, brick_repeat, tiles, each(36, degrees))) is [only]
-    and 0.01 <= number_after(only, "about ") <= 0.071
-}
-
-// How far apart two upright rectangles come on the brick floor, counting all their copies.
-fn brick_distance(first: [Vector], second: [Vector]) -> F64 {
-  apart = (first[0] + first[2] - second[0] - second[2]).scale(0.5)
-  reach = ((first[2] - first[0]).abs() + (second[2] - second[0]).abs()).scale(0.5)
-  max(
-    (apart.x - 200.0 * (apart.x / 200.0).round()).abs() - reach.x,
-    (apart.y - 120.0 * (apart.y / 120.0).round()).abs() - reach.y,
-  )
-}
-
-type Brick = Int where 0 <= it < 16
-type Corner = Int where 0 <= it < 4
-type Micrometers = Int where -10 <= it <= 10
-
-test "a gap's place, width and tiles are its own, whatever rounding has left elsewhere" (
-  culprit: Brick,
-  side: Corner,
-  hairline: Micrometers,
-  is_staggered: Bool,
-  has_joint: Bool,
-  is_deep: Bool,
-  any_turn: u8,
-) {
-  set_time_limit(120s)
-  (joint, depth) = (if has_joint { 3.0 } else { 0.0 }, if is_deep { 2.0 } else { 0.05 })
-  (stagger, degrees) = (if is_staggered { 25.0 } else { 0.0 }, each(0, 45, any_turn))
-  shares = bricks(0.0, stagger, 0.0)
-  (from, to) = (shares[culprit][side], shares[culprit][(side + 1) % 4])
-  along = (to - from).normalize_or_zero()
-  inward = vec2(-along.y, along.x).scale(depth)
-  bare = [from, to, to + inward, from + inward]
-
-  var tiles = bricks(joint, stagger, F64(hairline) / 1000.0)
-  for corner in [side, (side + 1) % 4] { tiles[culprit][corner] += inward }
-  messages = complaints(laid(joint, brick_repeat, tiles, degrees))
-  expect messages.size == 1
-  found = messages[0]
-
-  named = List.filled_by(16, i => i).filter(i => found.contains("t{i} (line {2 * i + 4}"))
-  expect named.has(culprit) and named.all(i => brick_distance(shares[i], bare) < 0.01)
-  expect (number_after(found, "about ") - depth - F64(hairline) / 1000.0).abs() < 0.0015
-
-  spot = point_after(found, "near ", degrees)
-  expect brick_distance([spot; 4], bare) < 0.01
 }
 
 test "concave tiles interlock, even by steps smaller than the joint" {
@@ -248,11 +145,6 @@ test "a repeat that can't work is blamed" {
     .starts_with("4: square is larger than the repeating cell")
   expect complaints(grid("0", "0.02,0 0,1000000"))[0]
     .starts_with("4: square reaches across more than 1000 cells")
-}
-
-test "a speck in the largest cell is named" {
-  expect complaints(grid("3", "1000000,0 0,1000000")) is [only]
-    and only.contains("bare floor beside square (line 4")
 }
 
 test "the tolerance holds in the largest cell" {
