@@ -1,15 +1,8 @@
-// Concave tiles, judged by the whole check.
+// Concave tiles, judged by the whole check. Those with teeth are in teeth.tests.
 import random
 import vectors { vec2 }
 import ./geometry { Vector }
-import ./helpers { complaints, counted_flaws, flaws, inset, laid }
-
-// A 100 mm square on line 4, with these corners added along its top edge.
-fn notched(joint: F64, notch: Str) -> Text {
-  pitch = 100.0 + joint
-  "joint {joint}; repeat {pitch},0 0,{pitch}; shape n 0,0 {notch} 100,0 100,100 0,100"
-    + "; tile n at 0,0 color red"
-}
+import ./helpers { complaints, counted_flaws, flaws, inset, laid, notched }
 
 fn slot(width: F64, depth: F64) -> Text {
   "50,0 50,{depth} {50.0 + width},{depth} {50.0 + width},0"
@@ -71,124 +64,6 @@ test "a step has to match its neighbor's, even one that's smaller than the joint
   outline = "0,0 50,0 50,{height} 100,{height} 100,{100.0 + height} {step},{100.0 + height} {step},100 0,100"
   expect flaws("joint 3; repeat 103,0 0,103; shape z {outline}; tile z at 0,0 color red")
     == expected
-}
-
-// A tile that's 20 mm wide with 3 mm joints. Its left and right edges are all teeth, and long
-// enough to reach from one crossing of joints to the next. `channel` is the clear width between
-// their tips and the next tile's. A `rake` of 1 or -1 would put each tip level with its foot.
-fn serrated(
-  pitch: F64,
-  depth: F64,
-  channel: F64,
-  lean: F64 = 0.0,
-  degrees: u8 = 0,
-  rake: F64 = 0.0,
-) -> Text {
-  teeth = geometry.whole(6.0 / pitch)
-  left = List.filled_by(2 * teeth + 1, i => {
-    vec2(depth * F64(i % 2), pitch * (F64(i) + rake * F64(i % 2)) / 2.0)
-  })
-
-  right = left.map(at => vec2(20.0 - at.x, at.y))
-  corners = (right + left.reversed()).map(at => vec2(at.x, at.y + lean * at.x))
-  width = 20.0 + channel
-  repeat = [vec2(width, lean * width), vec2(0.0, F64(teeth) * pitch + 3.0 * lean.hypot(1.0))]
-  laid(3.0, repeat, [corners], degrees)
-}
-
-test "fine teeth don't pass off a 7 mm channel as a 3 mm joint" {
-  expect flaws(serrated(0.1, 0.12, 7.0)) == "gap"
-}
-
-test "nor do a saw's teeth pass off 3.2 mm" {
-  expect flaws(serrated(0.3, 0.5, 3.2, rake: -0.7)) == "gap"
-}
-
-type Tenths = Int where 1 <= it <= 8
-type Lean = Int where -2 <= it <= 2
-
-// The miters of square steps reach 1.41 joints, and slightly sharper ones count as square.
-test "no teeth under half a joint long can hide a channel of over 1.5 joints" (
-  pitch: Tenths,
-  depth: Tenths,
-  lean: Lean,
-  degrees: u8,
-) {
-  set_time_limit(120s)
-  channel = each(4.6, 6.0)
-  expect flaws(serrated(F64(pitch) / 10.0, F64(depth) / 10.0, channel, F64(lean) / 2.0, degrees))
-    == "gap"
-}
-
-type FinePitch = Int where 1 <= it <= 3
-
-test "fine teeth pass if their tips are one joint apart" (
-  pitch: FinePitch,
-  depth: Tenths,
-  degrees: u8,
-) {
-  set_time_limit(120s)
-  expect flaws(serrated(F64(pitch) / 10.0, F64(depth) / 10.0, 3.0, degrees: degrees)) == ""
-}
-
-type Rake = Int where -4 <= it <= 4
-
-test "a channel between fine teeth is one joint wide, however they're raked" (
-  pitch: FinePitch,
-  depth: Tenths,
-  rake: Rake,
-  degrees: u8,
-) {
-  set_time_limit(120s)
-  (channel, expected) = each((3.0, ""), (3.02, "gap"))
-  source = serrated(
-    F64(pitch) / 5.0,
-    F64(depth) / 10.0 + 0.2,
-    channel,
-    degrees: degrees,
-    rake: F64(rake) / 5.0,
-  )
-  expect flaws(source) == expected
-}
-
-test "shallow teeth pass if their tips are one joint apart" {
-  expect flaws(serrated(0.4, 0.03, 3.0, rake: 0.5)) == ""
-}
-
-test "a narrow notch is filled with grout, though there are teeth in it" (depth: Tenths) {
-  set_time_limit(120s)
-  (foot, tip) = (F64(depth) / 4.0 + 0.1, F64(depth) / 4.0 - 0.1)
-  teeth = each(
-    "51.4,{foot} 51.5,{tip} 51.6,{foot}",
-    "51.3,{foot} 51.4,{tip} 51.5,{foot} 51.6,{tip} 51.7,{foot}",
-  )
-  expect flaws(notched(3.0, "50,0 50,{foot} {teeth} 53,{foot} 53,0")) == ""
-}
-
-test "teeth at a notch's mouth don't hide what's behind them" {
-  (half, expected) = each((1.5, ""), (1.51, "gap"), (10.0, "gap"))
-  (left, right) = (50.0 - half, 50.0 + half)
-  keyhole = "49.9,0.3 49.9,20 {left},20 {left},40 {right},40 {right},20 50.1,20 50.1,0.3"
-  notch = "49.1,0 49.3,0.3 49.5,0 49.7,0.3 {keyhole} 50.3,0.3 50.5,0 50.7,0.3 50.9,0"
-  expect flaws(notched(3.0, notch)) == expected
-}
-
-test "a burr doesn't fill a notch that's wider than the joint" (height: Tenths, lean: Lean) {
-  set_time_limit(120s)
-  tip = "{52.0 + F64(lean * height) / 1000.0},{10.0 - F64(height) / 10.0}"
-  foot = each("51.998,10 {tip} 52.002,10", "51.978,10 51.998,9.99 {tip} 52.002,9.99 52.022,10")
-  expect flaws(notched(3.0, "50,0 50,10 {foot} 54,10 54,0")) == "gap"
-}
-
-// Two bands of tiles, which meet along zigzags. Each side of a tooth faces one of its neighbor's.
-test "teeth that interlock keep their miters" (sharpness: Tenths, degrees: u8) {
-  set_time_limit(120s)
-  depth = 4.0 * F64(sharpness)
-  zigzag = List.filled_by(6, i => vec2(4.0 * F64(i), depth * F64(i % 2)))
-  upper = [vec2(-10.0, -20.0), vec2(30.0, -20.0), vec2(30.0, depth)] + zigzag.reversed()
-  lower = zigzag + [vec2(30.0, depth), vec2(30.0, 60.0), vec2(-10.0, 60.0)]
-  tiles = [upper, lower].map(share => inset(share + [vec2(-10.0, 0.0)], 1.5))
-  expect flaws(laid(3.0, [vec2(40.0, 0.0), vec2(0.0, 80.0)], tiles, degrees)) == ""
 }
 
 // The model lays combs on 10 mm graph paper, and counts how often each square of a cell is covered.

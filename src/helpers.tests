@@ -51,6 +51,13 @@ pub fn grid(joint: Str, repeat: Str) -> Text {
   "joint {joint}; repeat {repeat}; shape square 0,0 100,0 100,100 0,100; tile square at 0,0 color red"
 }
 
+// The same square, with these corners added along its top edge.
+pub fn notched(joint: F64, notch: Str) -> Text {
+  pitch = 100.0 + joint
+  "joint {joint}; repeat {pitch},0 0,{pitch}; shape n 0,0 {notch} 100,0 100,100 0,100"
+    + "; tile n at 0,0 color red"
+}
+
 // Moves each edge of a clockwise outline inward. This makes a tile from its share of the floor.
 pub fn inset(corners: [Vector], distance: F64) -> List<Vector> {
   List.filled_by(corners.size, i => {
