@@ -105,10 +105,12 @@ pub fn Edge.side_of(self, point: Point) -> i128 { @direction().cross(point.minus
 
 // Whether the endless line through this edge crosses or touches the bounds.
 pub fn Edge.line_meets_bounds(self, bounds: Bounds) -> Bool {
-  // It would cross the diagonal that slopes the other way.
+  // These two corners are the furthest to each side of it.
   (low, high, direction) = (bounds.low, bounds.high, @direction())
-  if (direction.x > 0) != (direction.y > 0) { return @line_meets(Edge { from: low, to: high }) }
-  @line_meets(Edge { from: Point { x: low.x, y: high.y }, to: Point { x: high.x, y: low.y } })
+  (inner_x, outer_x) = if direction.y > 0 { (low.x, high.x) } else { (high.x, low.x) }
+  (inner_y, outer_y) = if direction.x > 0 { (high.y, low.y) } else { (low.y, high.y) }
+  @side_of(Point { x: inner_x, y: inner_y }) >= 0
+    and @side_of(Point { x: outer_x, y: outer_y }) <= 0
 }
 
 // Whether `other` crosses or touches the endless line through this edge.

@@ -32,3 +32,13 @@ test "distances are to the nearest edge or corner" {
   expect separation(bar, polygon([(1, 1), (2, 1), (1, 2)])) is none
   expect separation(bar, polygon([(4, -9), (6, -9), (6, 9), (4, 9)])) is none
 }
+
+type Small = Int where -3 <= it <= 3
+
+test "a line meets a box unless all of its corners are to one side" (at: [(Small, Small); 4]) {
+  points = at.map(((x, y)) => Point { x, y })
+  (edge, box) = (Edge { from: points[0], to: points[1] }, Bounds.around(points[2..]))
+  sides = box.corners().map(corner => edge.side_of(corner))
+  expect edge.line_meets_bounds(box)
+    == not (sides.all(side => side > 0) or sides.all(side => side < 0))
+}
